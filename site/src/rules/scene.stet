@@ -1,0 +1,150 @@
+// A puzzle that's being taken apart. Every step of every arm goes through `Scene.apply`, by day and
+// by night, so the claims here hold whatever the octopus has in mind.
+import ./pieces { Move }
+import ./puzzle { Part, Puzzle, Slot, arm_count }
+
+pub type Arm = Int where 0 <= it < arm_count
+
+// What an arm can hold. `jar` is the body of the jar in that layer.
+pub type Thing = part(Part) | jar(layer: Int) | key | crab
+
+pub type Act = steady(layer: Int) | take_key | drop_key | work(part: Part, move: Move) | take_crab
+pub data Step { arm: Arm, act: Act }
+
+pub type Scene {
+  pub readonly puzzle: Puzzle,
+  pub readonly undone: List<Part>,
+  pub readonly arms: List<Thing?>,
+}
+  claim @arms.size == arm_count
+  // Nothing is ever undone inside a vessel that's still shut.
+  claim every part in @undone {
+    every outer in 0..part.layer { @undone.has(Part { layer: outer, slot: :cover }) }
+  }
+  // No two arms hold the same thing.
+  claim every a in 0..@arms.size {
+    every b in 0..a { @arms[a] is none or @arms[a] != @arms[b] }
+  }
+  // An arm holds a piece only to keep it undone, and every piece that would spring back has an arm.
+  claim every held in @arms {
+    if held is some(:part(part)) { @undone.has(part) }
+  }
+  claim every part in @undone {
+    if springs_back(@puzzle, part) { @arms.has(some(:part(part))) }
+  }
+
+fn springs_back(puzzle: Puzzle, part: Part) -> Bool { puzzle.piece(part)?.springs_back else false }
+
+pub fn Scene.new(puzzle: Puzzle) -> Scene {
+  claim result.puzzle == puzzle and result.undone.is_empty()
+
+  Scene { puzzle, undone: [], arms: List.filled(arm_count, none) }
+}
+
+pub fn Scene.is_open(self, layer: Int) -> Bool { @undone.has(Part { layer, slot: :cover }) }
+
+// Whether an arm can get inside this many vessels.
+pub fn Scene.can_reach(self, depth: Int) -> Bool {
+  claim result == every outer in 0..depth { @is_open(outer) }
+
+  for outer in 0..depth {
+    if not @is_open(outer) { return false }
+  }
+
+  true
+}
+
+pub fn Scene.holds(self, thing: Thing) -> Bool { @arms.has(some(thing)) }
+
+pub fn Scene.arm_holding(self, thing: Thing) -> Arm? { Arm.of(try @arms.find(some(thing))) }
+
+pub fn Scene.is_fastened(self, part: Part) -> Bool {
+  @puzzle.piece(part) is not none and not @undone.has(part)
+}
+
+fn Scene.is_latched(self, layer: Int) -> Bool {
+  @is_fastened(Part { layer, slot: :upper }) or @is_fastened(Part { layer, slot: :lower })
+}
+
+pub fn Scene.is_workable(self, part: Part) -> Bool {
+  @is_fastened(part)
+    and @can_reach(part.layer)
+    and not (part.slot == :cover and @is_latched(part.layer))
+}
+
+// The pieces that an arm could get to work on now.
+pub fn Scene.workable_parts(self) -> List<Part> {
+  var parts = List<Part>()
+  for layer in 0..@puzzle.layers.size {
+    for slot in Slot.all { parts.push(Part { layer, slot }) }
+  }
+
+  parts.filter(part => @is_workable(part))
+}
+
+// Twisting a jar's lid only spins the jar, unless another arm has hold of it.
+pub fn Scene.would_spin(self, part: Part, move: Move) -> Bool {
+  move == :twist and @puzzle.piece(part) == :jar and not @holds(:jar(part.layer))
+}
+
+pub fn Scene.allows(self, step: Step) -> Bool {
+  needs: Thing? = if step.act is :drop_key | :work(_, :unlock) { :key } else { none }
+  if @arms[step.arm] != needs { return false }
+
+  match step.act {
+    :steady(layer) => @can_reach(layer) and @would_spin(Part { layer, slot: :cover }, :twist)
+    :take_key => @puzzle.has_key() and @can_reach(@puzzle.key_depth) and not @holds(:key)
+    :drop_key => true
+    :work(part, move) => @is_workable(part) and not @would_spin(part, move)
+    :take_crab => @can_reach(@puzzle.layers.size) and not @holds(:crab)
+  }
+}
+
+// How many vessels are around the thing that an act touches.
+spec fn depth_touched(puzzle: Puzzle, act: Act) -> Int {
+  match act {
+    :steady(layer) => layer
+    :take_key => puzzle.key_depth
+    :drop_key => 0
+    :work(part, _) => part.layer
+    :take_crab => puzzle.layers.size
+  }
+}
+
+pub fn Scene.apply(edit self, step: Step) {
+  proved require @allows(step)
+  claim @puzzle == old @puzzle
+
+  // Nothing is touched, even by a move that fails, until the way to it is open.
+  claim every outer in 0..depth_touched(@puzzle, step.act) { old @is_open(outer) }
+
+  // A full arm takes nothing more. All it can do is use the key that it holds, or put that down.
+  claim if old @arms[step.arm] is not none {
+    old @arms[step.arm] == :key
+      and step.act is :drop_key | :work(_, :unlock)
+      and @arms[step.arm] == (if step.act == :drop_key { none } else { some(Thing.key) })
+  }
+
+  claim every other in 0..arm_count { other == step.arm or @arms[other] == old @arms[other] }
+
+  // Only its own move undoes a piece, and a cover waits for its latches.
+  claim every part in @undone {
+    old @undone.has(part)
+      or (@puzzle.piece(part) is some(piece)
+        and step.act == :work(part, piece.move)
+        and not (part.slot == :cover and old @is_latched(part.layer)))
+  }
+
+  match step.act {
+    :steady(layer) => @arms[step.arm] = :jar(layer)
+    :take_key => @arms[step.arm] = :key
+    :drop_key => @arms[step.arm] = none
+    :take_crab => @arms[step.arm] = :crab
+    :work(part, move) => {
+      piece = @puzzle.piece(part) else return
+      if piece.move != move { return }
+      @undone.push(part)
+      if piece.springs_back { @arms[step.arm] = :part(part) }
+    }
+  }
+}
