@@ -1,0 +1,51 @@
+// What the octopus has learned, and what it would think of trying next.
+import random
+import ./pieces { Move, Piece }
+
+pub type Mind {
+  pub readonly known: List<Move>,
+  pub readonly ruled_out: List<(Piece, Move)>,
+  instincts: List<Move>,  // Every move, in the order that they occur to this octopus.
+}
+
+// Each seed gives a slightly different animal.
+pub fn Mind.new(seed: Int, known: List<Move> = [:pull]) -> Mind {
+  var rng = random.new(seed)
+  var ranked = List<(Int, Move)>()
+  for move in Move.all { ranked.push((move.awkwardness + rng.below(3), move)) }
+  ranked.sort_by(((rank, _)) => rank)
+
+  Mind { known, ruled_out: [], instincts: ranked.map(((_, move)) => move) }
+}
+
+pub fn Mind.knows(self, move: Move) -> Bool { @known.has(move) }
+
+// The moves that are still worth trying on a piece, with familiar ones first. This never looks at
+// which of them is right.
+pub fn Mind.hunches(self, piece: Piece) -> List<Move> {
+  untried = @instincts.filter(move => not @ruled_out.has((piece, move)))
+  untried.sorted_by(move => not @knows(move))
+}
+
+pub fn Mind.dead_ends(self, piece: Piece) -> Int {
+  @ruled_out.count(((tried, _)) => tried == piece)
+}
+
+pub type Lesson = dead_end | discovery | nothing_new
+
+// Remembers what came of trying a move on a piece.
+pub fn Mind.notice(edit self, piece: Piece, move: Move) -> Lesson {
+  // A move is learned only by seeing it work, and is never forgotten.
+  claim every other: Move {
+    @knows(other) == (old @knows(other) or (other == move and move == piece.move))
+  }
+
+  if move != piece.move {
+    @ruled_out.push_unique((piece, move))
+    return :dead_end
+  }
+
+  if @knows(move) { return :nothing_new }
+  @known.push(move)
+  :discovery
+}
