@@ -1,0 +1,67 @@
+// What the octopus gets up to once the lights are out.
+import ./attempt { Attempt, dead_ends, tackle }
+import ./mind { Mind }
+import ./planner
+import ./scene { Scene }
+import ./ship { Place, Ship, gates }
+
+// A dead end uses up one unit of energy, and a place that's opened for the first time uses this
+// many.
+const cost_of_a_find = 4
+
+pub data Visit { place: Place, attempt: Attempt, is_first_time: Bool }
+
+// Whether one of these visits opened the gate into this room.
+spec fn leads_into(visits: [Visit], room: Int) -> Bool {
+  room == 0 or any visit in visits {
+    visit.place.is_gate() and visit.place.room == room - 1 and visit.attempt.is_solved
+  }
+}
+
+// `found` has the places that it opened on earlier nights. The crew shut everything each morning,
+// so every night starts from the tank.
+pub fn roam(ship: Ship, edit mind: Mind, found: [Place], restlessness: Int) -> List<Visit> {
+  // It touches nothing in a room until it has opened the way there, that same night.
+  claim every index, visit in result { leads_into(result[..index], visit.place.room) }
+
+  var visits = List<Visit>()
+  var opened = found.list()
+  var energy = restlessness, room = 0
+  while energy > 0 and room < gates.size {
+    invariant room >= 0 and every reached in 0..=room { leads_into(visits, reached) }
+    invariant every index, earlier in visits { leads_into(visits[..index], earlier.place.room) }
+
+    goal = choose_goal(ship, mind, opened)
+    place = if goal.room > room { gates[room] } else { goal }
+    attempt = tackle(ship.puzzle(place), edit mind, energy)
+    visit = Visit { place, attempt, is_first_time: not opened.has(place) }
+    visits.push(visit)
+    if not visit.attempt.is_solved { break }
+
+    opened.push_unique(place)
+    if place == gates[room] { room += 1 }
+    energy -= visit.cost()
+  }
+
+  visits
+}
+
+fn Visit.cost(self) -> Int {
+  is_find = @is_first_time or not @attempt.discoveries().is_empty()
+  dead_ends(@attempt.beats) + (if is_find { cost_of_a_find } else { 0 })
+}
+
+// It makes for the sea if it has a plan for the next gate. Failing that, any new diversion that it
+// has a plan for will do. With no plan for either, it goes to experiment on that gate.
+fn choose_goal(ship: Ship, mind: Mind, opened: [Place]) -> Place {
+  planned = Place.all.filter(place => has_plan(ship, mind, place))
+  next_gate = gates.first_where(gate => not (opened.has(gate) and planned.has(gate))) else :scupper
+  if planned.has(next_gate) { return next_gate }
+
+  planned.first_where(place => place.room <= next_gate.room and not opened.has(place))
+    else next_gate
+}
+
+pub fn has_plan(ship: Ship, mind: Mind, place: Place) -> Bool {
+  planner.reaches_crab(planner.plan(Scene(ship.puzzle(place)), mind, 0))
+}

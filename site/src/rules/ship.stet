@@ -1,0 +1,64 @@
+// The ship as the octopus sees it: a row of rooms between its tank and the sea, in which everything
+// is fastened with the same pieces as its dinner.
+import json { Json }
+import random
+import ./pieces { Latch, Vessel, latches }
+import ./puzzle { Layer, Puzzle }
+
+// `room` is how many gates lie between the tank and the place. A gate leads to the next room, and
+// any other place is just a diversion.
+pub table Place | label: Str      | room: Int | vessel: Vessel {
+  tank_lid      | "tank lid"      | 0         | :box
+  air_vent      | "air vent"      | 1         | :tube
+  deck_hatch    | "deck hatch"    | 2         | :jar
+  scupper       | "scupper"       | 3         | :flask
+  ink_bottle    | "ink bottle"    | 1         | :flask
+  biscuit_jar   | "biscuit jar"   | 1         | :jar
+  radio         | "radio cabinet" | 1         | :box
+  chart_tube    | "chart tube"    | 1         | :tube
+  crab_barrel   | "crab barrel"   | 2         | :flask
+  paint_can     | "paint can"     | 2         | :jar
+  flag_locker   | "flag locker"   | 3         | :box
+}
+
+pub Place is Json
+
+pub const gates: List<Place> = [:tank_lid, :air_vent, :deck_hatch, :scupper]
+
+pub fn Place.is_gate(self) -> Bool { self is :tank_lid | :air_vent | :deck_hatch | :scupper }
+
+claim every room, gate in gates { gate.is_gate() and gate.room == room }
+
+pub type Ship { fastenings: List<Layer> }
+
+// Each seed hangs the latches in different places.
+pub fn Ship.new(seed: Int) -> Ship {
+  var rng = random.stream(seed, 1)
+  var ship = Ship.unlatched()
+  ship.deal_latches([:air_vent, :scupper], edit rng)
+  ship.deal_latches([:radio, :crab_barrel, :paint_can, :flag_locker], edit rng)
+  ship
+}
+
+pub fn Ship.unlatched() -> Ship {
+  Ship { fastenings: Place.all.map(place => Layer { vessel: place.vessel }) }
+}
+
+fn Ship.deal_latches(edit self, places: [Place], edit rng: random.Rng) {
+  for index, latch in rng.sample(latches, places.size) { _ = @fit(places[index], latch) }
+}
+
+pub fn Ship.fastening(self, place: Place) -> Layer { @fastenings[Int(place)] }
+
+// A place is opened by the same rules as a dinner. The crew leave each key beside its padlock.
+pub fn Ship.puzzle(self, place: Place) -> Puzzle { Puzzle { layers: [@fastening(place)] } }
+
+pub fn Ship.has_room_for_latch(self, place: Place) -> Bool { @fastening(place).lower is none }
+
+// Returns false if the place already has two latches.
+pub fn Ship.fit(edit self, place: Place, latch: Latch) -> Bool {
+  if not @has_room_for_latch(place) { return false }
+  edit layer = @fastenings[Int(place)]
+  if layer.upper is none { layer.upper = latch } else { layer.lower = latch }
+  true
+}
