@@ -7,7 +7,7 @@ import ./ship { Place, Ship, gates }
 
 // A dead end uses up one unit of energy, and a place that's opened for the first time uses this
 // many.
-const cost_of_a_find = 4
+const cost_of_a_find = 3
 
 pub data Visit { place: Place, attempt: Attempt, is_first_time: Bool }
 

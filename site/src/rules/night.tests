@@ -6,8 +6,8 @@ fn route(visits: [Visit]) -> List<(Place, Bool)> {
 
 test "one find satisfies an amused octopus, and a bored one wants two" {
   var mind = Mind(1, known: [:pull, :slide])
-  expect route(roam(Ship.unlatched(), edit mind, [], 4)) == [(:tank_lid, true)]
-  expect route(roam(Ship.unlatched(), edit mind, [], 8)) == [(:tank_lid, true), (:ink_bottle, true)]
+  expect route(roam(Ship.unlatched(), edit mind, [], 3)) == [(:tank_lid, true)]
+  expect route(roam(Ship.unlatched(), edit mind, [], 6)) == [(:tank_lid, true), (:ink_bottle, true)]
 }
 
 test "it prefers the next gate to a diversion" {

@@ -8,10 +8,10 @@ pub const delighted_from = 5
 
 // `restlessness` is how much energy the octopus has left for the night.
 pub table Mood | spirits: Int | restlessness: Int {
-  delighted    | 10           | 2
-  amused       | 3            | 4
-  bored        | -12          | 8
-  sulking      | -18          | 8
+  delighted    | 10           | 1
+  amused       | 3            | 3
+  bored        | -12          | 6
+  sulking      | -18          | 6
 }
 
 // Something that's directly inside a vessel, or fastened to it.

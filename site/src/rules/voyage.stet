@@ -1,0 +1,111 @@
+// The whole game. A voyage follows from its seed and the keeper's orders, and from nothing else.
+import json { Json }
+import ./attempt { Attempt, tackle }
+import ./mind { Mind }
+import ./night { Visit, roam }
+import ./novelty { Memory, Mood, Novelty }
+import ./pieces { Latch }
+import ./puzzle { Puzzle }
+import ./ship { Place, Ship }
+
+pub const days_to_port = 12
+const spare_latches = 2
+
+pub type Spirits = Int where 0 <= it <= 100
+
+pub type Order = serve(Puzzle) | lights_out | next_day | fit(Place, Latch)
+pub Order is Json
+
+pub type Ending = in_port | escaped | released
+pub type Phase = building | dinner | morning | over(Ending)
+
+pub data Day { dinner: Attempt, novelty: Novelty, mood: Mood, visits: List<Visit> = [] }
+
+pub type Voyage {
+  pub readonly ship: Ship,
+  pub readonly mind: Mind,
+  pub readonly memory: Memory = Memory {},
+  pub readonly spirits: Spirits = 50,
+  pub readonly spares: Size = spare_latches,
+  pub readonly days: List<Day> = [],
+  pub readonly phase: Phase = :building,
+}
+  claim @days.size <= days_to_port
+  claim if @phase == :building { @days.size < days_to_port } else { @days.size > 0 }
+
+pub fn Voyage.new(seed: Int, orders: [Order] = []) -> Voyage {
+  var voyage = Voyage { ship: Ship(seed), mind: Mind(seed) }
+  for order in orders { _ = voyage.obey(order) }
+  voyage
+}
+
+// Returns false if the order makes no sense just now, such as a second dinner.
+pub fn Voyage.obey(edit self, order: Order) -> Bool {
+  claim result or identical(self, old self)
+
+  match (@phase, order) {
+    (:building, :serve(puzzle)) if not puzzle.layers.is_empty() => @serve(puzzle)
+    (:building, :fit(place, latch)) if @can_fit(place) => {
+      if @ship.fit(place, latch) { @spares -= 1 }
+    }
+    (:dinner, :lights_out) => @pass_night()
+    (:morning, :next_day) => @phase = if @ending() is some(ending) {
+      :over(ending)
+    } else {
+      :building
+    }
+    else => return false
+  }
+
+  true
+}
+
+pub fn Voyage.can_fit(self, place: Place) -> Bool {
+  @phase == :building and @spares > 0 and place.is_gate() and @ship.has_room_for_latch(place)
+}
+
+fn Voyage.serve(edit self, puzzle: Puzzle) {
+  proved require @phase == :building
+
+  novelty = @novelty(puzzle)
+  patience = @patience()
+  dinner = tackle(puzzle, edit @mind, patience)
+  mood = novelty.mood(dinner.is_solved)
+  if dinner.is_solved { @memory.remember(puzzle) }
+  @spirits = (@spirits + mood.spirits).clamp(0, 100)
+  @days.push(Day { dinner, novelty, mood })
+  @phase = :dinner
+}
+
+fn Voyage.pass_night(edit self) {
+  proved require @phase == :dinner
+
+  found = @found()
+  edit today = @days[@days.size - 1]
+  today.visits = roam(@ship, edit @mind, found, today.mood.restlessness)
+  @phase = :morning
+}
+
+pub fn Voyage.novelty(self, puzzle: Puzzle) -> Novelty { @memory.novelty(puzzle, @mind.known) }
+
+// How many dead ends it will put up with at dinner.
+pub fn Voyage.patience(self) -> Int { 5 + @spirits / 20 }
+
+// A morning is counted with the day before it, whose night it reveals.
+pub fn Voyage.day_number(self) -> Int {
+  @days.size + (if @phase == :building { 1 } else { 0 })
+}
+
+// The places that it has opened, in the order that it first did so.
+pub fn Voyage.found(self) -> List<Place> { @days.flat_map(day => finds(day.visits)) }
+
+pub fn finds(visits: [Visit]) -> List<Place> {
+  visits.filter(visit => visit.is_first_time and visit.attempt.is_solved).map(visit => visit.place)
+}
+
+pub fn Voyage.ending(self) -> Ending? {
+  if @found().has(:scupper) { return :escaped }
+  if @spirits == 0 { return :released }
+  if @days.size == days_to_port { return :in_port }
+  none
+}

@@ -1,0 +1,62 @@
+import random
+import ./pieces { Vessel }
+import ./puzzle { Layer }
+import ./samples { random_puzzle }
+
+fn nest(vessels: [Vessel]) -> Puzzle { Puzzle { layers: vessels.map(vessel => Layer { vessel }) } }
+
+fn live_a_day(edit voyage: Voyage, puzzle: Puzzle) {
+  expect voyage.obey(:serve(puzzle)) and voyage.obey(:lights_out) and voyage.obey(:next_day)
+}
+
+test "a move that's learned at dinner is used on the tank that night" (seed: Int) {
+  var voyage = Voyage(seed)
+  live_a_day(edit voyage, nest([:box, :flask]))
+  expect voyage.days[0].mood == :delighted and voyage.spirits == 60
+  expect voyage.found() == [:tank_lid] and voyage.day_number() == 2
+}
+
+test "orders that come out of turn are refused" {
+  var voyage = Voyage(1)
+  expect not voyage.obey(:lights_out) and not voyage.obey(:next_day)
+  expect not voyage.obey(:serve(nest([])))
+  expect voyage.obey(:serve(nest([:flask])))
+  expect not voyage.obey(:serve(nest([:flask]))) and not voyage.obey(:fit(:tank_lid, :hook))
+}
+
+test "there are two spare latches, and they fit only on gates that have room" {
+  var voyage = Voyage(1)
+  expect not voyage.obey(:fit(:ink_bottle, :hook))
+  expect voyage.obey(:fit(:scupper, :hook)) and not voyage.obey(:fit(:scupper, :knot))
+  expect voyage.obey(:fit(:tank_lid, :knot)) and not voyage.obey(:fit(:deck_hatch, :knot))
+}
+
+test "an impossible box makes it sulk, and leaves its pairings fresh" {
+  var voyage = Voyage(1)
+  live_a_day(edit voyage, Puzzle {
+    layers: [Layer { vessel: :box, upper: :padlock }],
+    key_depth: 1,
+  })
+
+  expect voyage.days[0].mood == :sulking and voyage.spirits == 32
+  expect voyage.memory.seen.is_empty()
+}
+
+test "the same flask every day ends the voyage in five" {
+  var voyage = Voyage(1)
+  for _ in 0..5 { live_a_day(edit voyage, nest([:flask])) }
+  expect voyage.phase == :over(:released)
+}
+
+test "any voyage comes to an end, and a dinner scores just the moves that it taught" (seed: u8) {
+  var rng = random.new(seed)
+  var voyage = Voyage(seed)
+  while voyage.phase == :building { live_a_day(edit voyage, random_puzzle(edit rng)) }
+  expect voyage.phase is :over(_)
+  for day in voyage.days {
+    expect not day.visits.is_empty()
+    if day.dinner.is_solved {
+      expect Set.of(day.novelty.moves) == Set.of(day.dinner.discoveries())
+    }
+  }
+}
