@@ -13,5 +13,5 @@ const sample = Puzzle {
 }
 
 view Page() {
-  <main class="stage"><Tank scene={Scene(sample)}/></main>
+  <main class="stage"><Tank scene={Scene(sample)} activity={:waiting} label="The tank"/></main>
 }

@@ -1,3 +1,5 @@
+.taken { opacity: 0; transition: opacity 0.1s 0.45s; }
+
 @media (prefers-reduced-motion: no-preference) {
   .scuttling { animation: scuttle 1.6s ease-in-out infinite alternate; }
 }

@@ -24,7 +24,7 @@ pub view PuzzleBox(scene: Scene) {
         </g>
       }
     }
-    if not scene.holds(:crab) { <g class="scuttling"><hardware.Crab/></g> }
+    <g class="scuttling" class.taken={scene.holds(:crab)}><hardware.Crab/></g>
     if @puzzle.has_key() and not scene.holds(:key) {
       <g transform="translate({layout.key_spot(@puzzle).pair()})"><hardware.Key/></g>
     }

@@ -1,11 +1,60 @@
-// The tank by day.
+// The tank by day, with the octopus in motion.
 import ../rules/scene { Scene }
+import ./hardware
+import ./layout
+import ./octopus { Octopus }
+import ./point { Point }
+import ./pose { Activity, Pose }
 import ./puzzle_box { PuzzleBox }
 import ./seabed { Seabed }
 
-pub view Tank(scene: Scene) {
-  <svg class="tank" viewBox="0 0 960 600" role="img" aria-label="The tank">
+// An arm covers about two thirds of the way to its goal in this time.
+const settling_ms = 140.0
+
+pub view Tank(scene: Scene, activity: Activity, label: Str) {
+  var pose = Pose(scene, activity, 0.0)
+  var finger: Point? = none
+
+  live gaze = match activity {
+    :working(step) => @pose.tip(step.arm)
+    :feeling(:sulking | :bored) => Point(0, 600)
+    else => @finger else layout.in_tank(scene.puzzle, Point {})
+  }
+
+  task swim {
+    is_still = Window.matches_media("(prefers-reduced-motion: reduce)")
+    var last_frame = await Window.next_frame()
+    loop {
+      now = await Window.next_frame()
+      goal = Pose(scene, activity, if is_still { 0.0 } else { now / 1000.0 }, finger: @finger)
+      @pose.approach(
+        goal,
+        if is_still { 1.0 } else { 1.0 - ((last_frame - now) / settling_ms).exp() },
+      )
+      last_frame = now
+    }
+  }
+
+  <svg
+    class="tank"
+    viewBox="0 0 960 600"
+    role="img"
+    aria-label={label}
+    on.pointermove={
+      @finger = Point(event.x, event.y) * (layout.stage_width / max(event.width, 1.0))
+    }
+    on.pointerleave={@finger = none}
+  >
     <Seabed/>
     <PuzzleBox scene={scene}/>
+    <Octopus pose={@pose} activity={activity} gaze={@gaze}/>
+    if scene.arm_holding(:key) is some(arm) {
+      <g transform="translate({@pose.tip(arm).pair()}) scale(1.3)"><hardware.Key/></g>
+    }
+    if scene.arm_holding(:crab) is some(arm) {
+      <g transform="translate({@pose.tip(arm).pair()}) rotate(-16) scale(1.2)">
+        <g class="caught"><hardware.Crab/></g>
+      </g>
+    }
   </svg>
 }
