@@ -2,5 +2,46 @@
 
 @palette { color: #c8492b; gray: warm }
 
+:root { --font-heading: "Iowan Old Style", "Palatino Linotype", Georgia, "DejaVu Serif", serif; }
+
+html, body { background: #0a1d29; }
 svg { stroke-linecap: round; stroke-linejoin: round; }
+
+.page { display: grid; gap: 0.9rem; max-width: 86rem; margin: auto; padding: 0.9rem 1.25rem 3rem; background: none; }
+
+main {
+  display: grid;
+  grid-template: "stage panel" auto "route panel" 1fr / minmax(0, 1fr) 25rem;
+  gap: 0.9rem;
+}
+
+.stage { grid-area: stage; position: relative; border-radius: 1rem; overflow: hidden; }
 .stage > svg { display: block; width: 100%; }
+
+.panel {
+  grid-area: panel;
+  display: flex;
+  flex-direction: column;
+  gap: 0.6rem;
+  padding: 1.1rem;
+  border-radius: 1rem;
+  background: #faf3e3;
+  color: #2b2620;
+}
+
+.panel :is(h2, h3, p) { margin: 0; }
+.panel h2 { font-family: var(--font-heading); font-size: 1.35rem; }
+
+/* The button that moves the day along stays in sight, however long its panel is. */
+.onward { position: sticky; bottom: 0.6rem; min-height: 2.9rem; margin-top: auto; font-size: 1rem; }
+
+.mood-delighted { --mood: #ff7d8c; }
+.mood-amused { --mood: #fba24f; }
+.mood-bored { --mood: #b79c94; }
+.mood-sulking { --mood: #9a84c0; }
+
+@media (max-width: 62rem) {
+  .page { padding-inline: 0.6rem; }
+  main { grid-template: "stage" "panel" "route" / minmax(0, 1fr); }
+  .panel { padding: 0.8rem; }
+}

@@ -1,17 +1,20 @@
+// A game about building food puzzles for an octopus that remembers how it opened them.
+import widgets/tooltips
 import ./art/tank { Tank }
-import ./rules/puzzle { Layer, Puzzle }
+import ./bench
+import ./panels/builder { Builder }
+import ./panels/masthead { Masthead }
 import ./rules/scene { Scene }
 
-const sample = Puzzle {
-  layers: [
-    Layer { vessel: :jar, upper: :hook },
-    Layer { vessel: :flask, upper: :clip, lower: :knot },
-    Layer { vessel: :box, lower: :padlock },
-    Layer { vessel: :tube },
-  ],
-  key_depth: 1,
-}
-
 view Page() {
-  <main class="stage"><Tank scene={Scene(sample)} activity={:waiting} label="The tank"/></main>
+  <div class="page dark">
+    <Masthead/>
+    <main>
+      <div class="stage">
+        <Tank scene={Scene(bench.built)} activity={:waiting} label="The tank"/>
+      </div>
+      <section class="panel light"><Builder/></section>
+    </main>
+    <tooltips.Tooltips/>
+  </div>
 }

@@ -147,7 +147,7 @@ fn drifting(root: Point, arm: Int, seconds: F64, activity: Activity) -> List<Poi
   for joint in 1..joints {
     along = F64(joint) / F64(joints)
     angle += outward * 0.8 * along.powi(4)
-      + sway * (along * 7.0 - seconds * 1.6 + F64(arm) * 2.1).sin()
+      + sway * (along * 7.0 - seconds * 1.6 + F64(arm) * 0.75).sin()
     next = line[joint - 1] + direction(angle) * (stride * (1.15 - 0.65 * along))
     line.push(Point(next.x, min(next.y, floor_level)))
   }

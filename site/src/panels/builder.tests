@@ -1,0 +1,54 @@
+import test_tabs { css }
+import ../playing { build, fasten, set_sail }
+
+with test_tabs
+
+test "the first puzzle is worth five, and is a risk to the tank lid" {
+  tab = set_sail()
+  expect tab.texts(css(".layer strong")) == ["Sliding box", "Plugged flask"]
+  expect tab.texts(css(".tally b")) == ["+3", "+2", "5 fun"]
+  expect tab.is_visible("Learning to slide") and tab.is_visible("First flask in box, crab in flask")
+  expect tab.has_text(css(".total"), "If it gets in: delighted")
+  expect tab.texts(css(".caution")) == ["What this teaches also works on the tank lid."]
+}
+
+test "the tank shows the pieces that are chosen" {
+  tab = set_sail()
+  build(tab, ["flap tube", "screw jar"])
+  fasten(tab, "Lower", 2, "Knot")
+  expect tab.count(css(".tank .piece")) == 3
+  expect tab.count(css(".tank .is-jar, .tank .is-tube, .tank .is-knot")) == 3
+  expect tab.texts(css(".tally b")) == ["+9", "+3", "+1", "13 fun"]
+  expect tab.is_visible("A record 3 arms at once")
+  expect tab.is_visible("That’s a lot to learn at once. It gives up after 7 dead ends.")
+  fasten(tab, "Lower", 2, "No latch")
+  expect tab.count(css(".tank .piece")) == 2
+}
+
+test "a fifth vessel can't be added" {
+  tab = set_sail()
+  build(tab, ["screw jar", "screw jar", "screw jar", "screw jar"])
+  expect tab.is_disabled("Wrap it in a flap tube")
+}
+
+test "vessels can be dragged into another order" {
+  tab = set_sail()
+  tab.drag(css(".layer strong", text: "Sliding box"), css(".layer strong", text: "Plugged flask"))
+  expect tab.is_visible("First box in flask, crab in box")
+}
+
+test "the keeper is warned of a key that's locked in" {
+  tab = set_sail()
+  fasten(tab, "Upper", 2, "Padlock")
+  tab.type("The key is", "in vessel 1, the sliding box")
+  expect tab.count(css(".tank .key")) == 1 and tab.count(css(".tally")) == 1
+  tab.type("The key is", "in vessel 2, the plugged flask")
+  expect tab.is_visible("The key is behind a padlock. Inkling can’t solve this, and will sulk.")
+}
+
+test "the keeper is warned of a puzzle that takes nine arms" {
+  tab = set_sail()
+  build(tab, ["screw jar", "flap tube", "screw jar", "flap tube"])
+  for vessel in 1..=4 { fasten(tab, "Upper", vessel, "Spring clip") }
+  expect tab.is_visible("This takes 9 arms at once. Inkling has eight, and will sulk.")
+}

@@ -1,0 +1,71 @@
+// What a puzzle would be worth, and what it might cost.
+import ../game
+import ../rules/novelty { Novelty, amused_from, delighted_from, points_for_move }
+import ../rules/pieces { Move }
+import ../rules/puzzle { Puzzle }
+import ../rules/ship { gates }
+import ../words { capitalized, listed, pairing_name }
+
+pub view Forecast(puzzle: Puzzle) {
+  live fresh = game.now.novelty(puzzle)
+
+  <div class="forecast" aria-live="polite">
+    match puzzle.flaw() {
+      some(:key_locked_in) => <p class="caution">
+        "The key is behind a padlock. Inkling can’t solve this, and will sulk."
+      </p>
+      some(:too_few_arms) => <p class="caution">
+        "This takes {puzzle.arms_needed()} arms at once. Inkling has eight, and will sulk."
+      </p>
+      none => <Tally
+        fresh={@fresh}
+        arms={puzzle.arms_needed()}
+        title="If it gets in: {@fresh.mood(true).name}"
+      />
+    }
+    if @fresh.moves.size > 1 {
+      <p class="caution">
+        "That’s a lot to learn at once. It gives up after {game.now.patience()} dead ends."
+      </p>
+    }
+    <Risks moves={@fresh.moves}/>
+  </div>
+}
+
+view Risks(moves: List<Move>) {
+  live at_risk =
+    gates.filter(gate => game.now.ship.fastening(gate).pieces().any(piece => moves.has(piece.move)))
+
+  if not @at_risk.is_empty() {
+    <p class="caution risk">
+      "What this teaches also works on {listed(@at_risk.map(gate => "the {gate.label}"))}."
+    </p>
+  }
+}
+
+pub view Tally(fresh: Novelty, arms: Int, title: Str) {
+  <ul class="tally">
+    if not fresh.moves.is_empty() {
+      <Line points={fresh.moves.size * points_for_move}>
+        "Learning {listed(fresh.moves.map(move => "to {move.name}"))}"
+      </Line>
+    }
+    if not fresh.pairings.is_empty() {
+      <Line points={fresh.pairings.size}>
+        "First {fresh.pairings.map(pairing_name).join(", ")}"
+      </Line>
+    }
+    if fresh.is_arm_record { <Line points={1}>"A record {arms} arms at once"</Line> }
+    if fresh.points() == 0 { <Line points={0}>"It has seen all of this before"</Line> }
+    <li class="total">
+      <span>
+        {title} <small>"{amused_from} fun amuses it, and {delighted_from} delights it"</small>
+      </span>
+      <b>"{fresh.points()} fun"</b>
+    </li>
+  </ul>
+}
+
+view Line(points: Int, children: view()) {
+  <li><span>children()</span> <b>"+{points}"</b></li>
+}

@@ -1,0 +1,21 @@
+// Steps that the page tests share.
+import test_tabs { BrowserTab, css, open_tab }
+
+// Opens the page on a known voyage, since the seed decides the ship's latches and the hunches.
+pub fn set_sail(seed: Int = 1) -> BrowserTab {
+  tab = open_tab("/")
+  tab.set_frame_rate(2)
+  tab.store(:local, "voyage", "\{\"seed\": {seed}}")
+  tab
+}
+
+// Clears the bench, and wraps the crab in these vessels from the inside out.
+pub fn build(tab: BrowserTab, vessels: [Str]) {
+  while tab.count(css(".layer")) > 0 { tab.click("Remove vessel 1") }
+  for vessel in vessels { tab.click("Wrap it in a {vessel}") }
+}
+
+pub fn fasten(tab: BrowserTab, side: Str, vessel: Int, latch: Str) {
+  tab.click("{side} latch of vessel {vessel}")
+  tab.click(latch)
+}
