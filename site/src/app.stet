@@ -1,19 +1,22 @@
 // A game about building food puzzles for an octopus that remembers how it opened them.
 import widgets/tooltips
-import ./art/tank { Tank }
-import ./bench
+import ./game
 import ./panels/builder { Builder }
+import ./panels/dinner { Dinner }
 import ./panels/masthead { Masthead }
-import ./rules/scene { Scene }
+import ./panels/stage { Stage }
 
 view Page() {
   <div class="page dark">
     <Masthead/>
     <main>
-      <div class="stage">
-        <Tank scene={Scene(bench.built)} activity={:waiting} label="The tank"/>
-      </div>
-      <section class="panel light"><Builder/></section>
+      <Stage/>
+      <section class="panel light">
+        match (game.now.phase, game.today) {
+          (:dinner, some(day)) => <Dinner day={day}/>
+          else => <Builder/>
+        }
+      </section>
     </main>
     <tooltips.Tooltips/>
   </div>

@@ -1,12 +1,66 @@
 // The voyage that's being played. Only its seed and its orders are saved, and the rest is replayed.
 import json { Json }
 import storage
+import ./rules/attempt { Beat }
 import ./rules/voyage { Order, Voyage }
 
 data Save { seed: Int, orders: List<Order> = [] }
 Save is Json
 
 var first_seed = Random.below(1_000_000)
-live save = storage.slot("voyage", Save { seed: @first_seed })
+live save = storage.slot("voyage", Save { seed: @first_seed }, on.outside_change: rewind())
 
 pub live now = Voyage(@save.value.seed, orders: @save.value.orders)
+pub live today = @now.days.last()
+
+// A dinner or a night is worked out all at once, and then told a beat or a visit at a time.
+pub var position: Size = 0
+pub var is_paused = false
+
+live story_length = match @now.phase {
+  :dinner => @today?.dinner.beats.size else 0
+  :morning => @today?.visits.size else 0
+  else => 0
+}
+
+pub live is_telling = @position < @story_length
+
+pub live beat: Beat? = if @now.phase == :dinner and @today is some(day) {
+  day.dinner.beats.get(@position)
+} else {
+  none
+}
+
+// The voyage as far as the keeper has seen it, so that no gauge gives away how a story ends.
+pub live told = if @is_telling { before_last_order(@save.value) } else { @now }
+
+fn before_last_order(saved: Save) -> Voyage {
+  Voyage(saved.seed, orders: saved.orders[..saved.orders.size - 1])
+}
+
+pub fn give(order: Order) {
+  var trial = copy @now
+  if not trial.obey(order) { return }
+  @save.change(it => it.orders.push(order))
+  rewind()
+}
+
+pub fn rewind() {
+  @position = 0
+  @is_paused = false
+}
+
+pub fn advance() {
+  if @is_telling { @position += 1 }
+}
+
+pub fn skip() { @position = @story_length }
+pub fn set_paused(value: Bool) { @is_paused = value }
+
+task play_dinner {
+  run while @beat is not none and not @is_paused
+  restart on @position
+
+  await sleep(if @beat?.lesson == :discovery { 1900ms } else { 1100ms })
+  advance()
+}

@@ -1,5 +1,10 @@
 // How the page puts things into words.
+import ./rules/attempt { Beat }
 import ./rules/novelty { Pairing }
+import ./rules/pieces { Piece }
+import ./rules/puzzle { Layer, Puzzle }
+import ./rules/scene { Thing }
+import ./rules/voyage { Day }
 
 pub fn capitalized(text: Str) -> Text { text[..1].upper_ascii() + text[1..] }
 
@@ -13,6 +18,77 @@ pub fn pairing_name(pairing: Pairing) -> Text {
     :crab => "crab in {pairing.vessel.name}"
     :inner(vessel) => "{vessel.name} in {pairing.vessel.name}"
     :latch(latch) => "{latch.name} on {pairing.vessel.name}"
+  }
+}
+
+pub fn puzzle_name(puzzle: Puzzle) -> Text {
+  "a crab" + puzzle.layers.reversed().map(layer => " in {layer_name(layer)}").join(",")
+}
+
+fn layer_name(layer: Layer) -> Text {
+  latches = layer.pieces().filter(piece => not piece.is_vessel).map(latch => "a {latch.label}")
+  "a {layer.vessel.label}" + (if latches.is_empty() { "" } else { " with {listed(latches)}" })
+}
+
+// The part of a piece that an arm gets hold of.
+fn handle(piece: Piece) -> Str {
+  match piece {
+    :flask => "plug"
+    :box => "box’s lid"
+    :jar => "jar’s lid"
+    :tube => "tube’s flap"
+    else => piece.label
+  }
+}
+
+table deed(piece: Piece) -> Str {
+  :flask   => "pulls out the plug"
+  :box     => "slides the box open"
+  :jar     => "twists off the jar’s lid"
+  :tube    => "squeezes past the flap, and holds it open"
+  :hook    => "lifts the hook"
+  :clip    => "presses the clip, and holds it down"
+  :knot    => "unpicks the knot"
+  :padlock => "unlocks the padlock"
+}
+
+pub fn thing_name(puzzle: Puzzle, thing: Thing) -> Text {
+  match thing {
+    :part(part) => "the {handle(puzzle.piece(part) else panic("no such piece"))}"
+    :jar(_) => "the jar"
+    :key => "the key"
+    :crab => "the crab"
+  }
+}
+
+pub fn narration(beat: Beat) -> Text {
+  arm = "Arm {beat.step.arm + 1}"
+  match beat.step.act {
+    :steady(_) => "{arm} holds the jar steady."
+    :take_key => "{arm} picks up the key."
+    :drop_key => "{arm} puts the key back, since no other arm is free."
+    :take_crab => "{arm} takes the crab."
+    :work(part, move) => {
+      piece = beat.scene.puzzle.piece(part) else panic("no such piece")
+      match beat.lesson {
+        :dead_end => "{arm} tries {move.gerund} the {handle(piece)}. No luck."
+        :discovery => "{arm} tries {move.gerund} the {handle(piece)}, and it works!"
+        :nothing_new => "{arm} {deed(piece)}."
+      }
+    }
+  }
+}
+
+pub fn verdict(day: Day) -> Str {
+  match (day.mood, day.dinner.puzzle.flaw()) {
+    (:delighted, _) =>
+      "It flushes pink, and parades the crab around the tank. It should have a fairly quiet night."
+    (:amused, _) => "That was worth getting up for. It has some energy left for the night."
+    (:bored, _) => "It eats without looking at you. Tonight it will make its own entertainment."
+    (:sulking, some(:key_locked_in)) =>
+      "The key was locked in. You hand over the crab, but you aren’t forgiven. Expect a long night."
+    (:sulking, some(:too_few_arms)) => "No octopus has arms enough for that. You hand over the crab, but you aren’t forgiven. Expect a long night."
+    (:sulking, none) => "Its patience ran out, though it will remember what didn’t work. You hand over the crab. Expect a long night."
   }
 }
 

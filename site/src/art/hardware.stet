@@ -138,3 +138,7 @@ pub view Badge(piece: Piece) {
 pub view CrabBadge() {
   <svg class="piece-badge" viewBox="-44 -46 88 88" aria-hidden="true"><Crab/></svg>
 }
+
+pub view KeyBadge() {
+  <svg class="piece-badge" viewBox="-26 -26 52 52" aria-hidden="true"><Key/></svg>
+}

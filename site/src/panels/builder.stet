@@ -50,6 +50,13 @@ pub view Builder() {
   } else {
     <Forecast puzzle={bench.built}/>
   }
+  <button
+    class="primary onward"
+    disabled={bench.built.layers.is_empty()}
+    on.click={game.give(:serve(bench.built))}
+  >
+    "Lower it into the tank"
+  </button>
 }
 
 table hint(piece: Piece) -> Str {

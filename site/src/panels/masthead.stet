@@ -11,7 +11,7 @@ pub view Masthead() {
       <div class="course" aria-hidden="true">
         for day in 0..days_to_port {
           <span
-            class="leg mood-{game.now.days.get(day)?.mood.name else "unknown"}"
+            class="leg mood-{game.told.days.get(day)?.mood.name else "unknown"}"
             class.today={day + 1 == game.now.day_number()}
           ></span>
         }
@@ -19,9 +19,9 @@ pub view Masthead() {
       </div>
     </div>
     <div class="gauge">
-      <span class="spirits">"Spirits {game.now.spirits}"</span>
+      <span class="spirits">"Spirits {game.told.spirits}"</span>
       <div class="course" aria-hidden="true">
-        <div class="level"><div style.width="{game.now.spirits}%"></div></div>
+        <div class="level"><div style.width="{game.told.spirits}%"></div></div>
       </div>
     </div>
   </header>

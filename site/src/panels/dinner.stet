@@ -1,0 +1,115 @@
+// The commentary on a dinner, and the verdict at its end.
+import ../art/hardware { Badge, CrabBadge, KeyBadge }
+import ../game
+import ../rules/attempt { Beat, dead_ends }
+import ../rules/scene { Scene, Thing }
+import ../rules/voyage { Day }
+import ../words
+import ./forecast { Tally }
+
+pub view Dinner(day: Day) {
+  if game.beat is some(beat) {
+    so_far = day.dinner.beats[..game.position + 1]
+    <h2>"Inkling gets to work"</h2>
+    <div class="row">
+      <button class="small" autofocus on.click={game.set_paused(not game.is_paused)}>
+        if game.is_paused { "Play" } else { "Pause" }
+      </button>
+      <button
+        class="small"
+        on.click={
+          game.set_paused(true)
+          game.advance()
+        }
+      >
+        "One step"
+      </button>
+      <button class="small" on.click={game.skip()}>"Skip to the end"</button>
+    </div>
+    <Arms scene={beat.scene} active={beat.step.arm}/>
+    <p class="patience">
+      "Dead ends: {dead_ends(so_far)} of the {game.told.patience()} that it will put up with"
+    </p>
+    <Steps beats={so_far}/>
+  } else {
+    <h2>"Inkling is {day.mood.name}"</h2>
+    <p role="status">{words.verdict(day)}</p>
+    if day.dinner.is_solved {
+      <Tally fresh={day.novelty} arms={day.dinner.puzzle.arms_needed()} title="In all"/>
+    }
+    <Steps beats={day.dinner.beats}/>
+    <div class="row"><button class="small" on.click={game.rewind()}>"Watch again"</button></div>
+    <button class="primary onward" autofocus on.click={game.give(:lights_out)}>
+      "Turn out the lights"
+    </button>
+  }
+}
+
+view Arms(scene: Scene, active: Int) {
+  <ol class="arms" aria-label="What each arm holds">
+    for arm, held in scene.arms key arm {
+      <li class.active={arm == active}>
+        if held is some(thing) {
+          <Held scene={scene} thing={thing}/>
+        } else {
+          <span class="free"></span>
+        }
+        "{arm + 1}"
+        <span class="sr-only">
+          if held is some(thing) {
+            " holds {words.thing_name(scene.puzzle, thing)}"
+          } else {
+            " is free"
+          }
+        </span>
+      </li>
+    }
+  </ol>
+}
+
+view Held(scene: Scene, thing: Thing) {
+  match thing {
+    :part(part) => if scene.puzzle.piece(part) is some(piece) { <Badge piece={piece}/> }
+    :jar(_) => <Badge piece={:jar}/>
+    :key => <KeyBadge/>
+    :crab => <CrabBadge/>
+  }
+}
+
+view Steps(beats: [Beat]) {
+  <ol class="steps" aria-label="Steps so far" tabindex="0" follow={beats.size}>
+    for index, beat in beats key index {
+      <li class={beat.lesson.name}>
+        <small>
+          if beat.plan.is_empty() { "guess" } else { "plan" }
+        </small>
+        <span>{words.narration(beat)}</span>
+      </li>
+    }
+  </ol>
+}
+
+// What's going through the octopus's mind, shown over the tank.
+pub view Thought(beat: Beat) {
+  <div class="thought {beat.lesson.name}">
+    if not beat.plan.is_empty() {
+      "The plan"
+      for index, step in beat.plan key index {
+        match step.act {
+          :work(part, _) => <Held scene={beat.scene} thing={:part(part)}/>
+          :take_key => <KeyBadge/>
+          :take_crab => <CrabBadge/>
+          else => {}
+        }
+      }
+    } else if beat.step.act is :work(_, move) {
+      if beat.lesson == :discovery {
+        "Aha! {words.capitalized(move.gerund)}!"
+      } else {
+        "No plan. Try {move.gerund}?"
+      }
+    } else {
+      "No plan. What if…"
+    }
+  </div>
+}

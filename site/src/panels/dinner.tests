@@ -1,0 +1,79 @@
+import test_tabs { css, wait }
+import ../playing { build, fasten, set_sail }
+
+with test_tabs
+
+test "a dinner plays by itself, and the gauges wait for its end" {
+  tab = set_sail()
+  tab.click("Lower it into the tank")
+  expect tab.texts(css(".thought")) == ["No plan. Try pulling?"]
+  expect tab.is_visible("Dead ends: 1 of the 7 that it will put up with")
+  expect tab.is_visible("Spirits 50") and tab.count(css(".tank .undone")) == 0
+  wait(6s)
+  expect tab.texts(css(".steps span")) == [
+    "Arm 1 tries pulling the box’s lid. No luck.",
+    "Arm 2 tries sliding the box’s lid, and it works!",
+    "Arm 3 pulls out the plug.",
+    "Arm 4 takes the crab.",
+  ]
+  expect tab.texts(css(".steps small")) == ["guess", "guess", "plan", "plan"]
+  expect tab.is_visible("Inkling is delighted") and tab.is_visible("Spirits 60")
+  expect tab.count(css(".tank .undone")) == 2
+}
+
+test "a dinner can be paused, stepped through and watched again" {
+  tab = set_sail()
+  tab.click("Lower it into the tank")
+  tab.click("Pause")
+  wait(5s)
+  expect tab.count(css(".steps li")) == 1
+  tab.click("One step")
+  expect tab.texts(css(".thought")) == ["Aha! Sliding!"]
+  expect tab.count(css(".tank .undone")) == 1 and tab.count(css(".tank .is-box.undone")) == 1
+  tab.click("One step")
+  expect tab.count(css(".thought svg")) == 2
+  tab.click("Skip to the end")
+  tab.click("Watch again")
+  wait(1500ms)
+  expect tab.count(css(".steps li")) == 2
+  wait(6s)
+  expect tab.is_visible("Spirits 60")
+}
+
+test "the panel shows what each arm holds" {
+  tab = set_sail()
+  build(tab, ["screw jar"])
+  tab.click("Lower it into the tank")
+  while tab.count(css(".caught")) == 0 { tab.click("One step") }
+
+  // It pulls and slides in vain, and then steadies, twists and takes.
+  expect tab.texts(css(".arms li")) == [
+    "1 is free", "2 is free", "3 holds the jar", "4 is free", "5 holds the crab", "6 is free",
+    "7 is free", "8 is free",
+  ]
+}
+
+test "an impossible puzzle ends in a sulk" {
+  tab = set_sail()
+  fasten(tab, "Upper", 1, "Padlock")
+  tab.type("The key is", "in vessel 1, the sliding box")
+  tab.click("Lower it into the tank")
+  tab.click("Skip to the end")
+  expect tab.is_visible("Inkling is sulking") and tab.is_visible("Spirits 32")
+  expect tab.has_text(css(".panel"), "The key was locked in")
+}
+
+test "a bare crab can't be served" {
+  tab = set_sail()
+  build(tab, [])
+  expect tab.is_disabled("Lower it into the tank")
+}
+
+test "a reload in the middle of dinner plays the same dinner again" {
+  tab = set_sail()
+  tab.click("Lower it into the tank")
+  wait(2s)
+  tab.reload()
+  tab.click("Skip to the end")
+  expect tab.is_visible("Spirits 60") and tab.is_visible("Day 1 of 12")
+}

@@ -1,0 +1,33 @@
+// Chooses the picture for the time of day.
+import ../art/pose { Activity }
+import ../art/tank { Tank }
+import ../bench
+import ../game
+import ../rules/scene { Scene }
+import ../words
+import ./dinner { Thought }
+
+pub view Stage() {
+  <div class="stage" id="stage"><Daytime/></div>
+}
+
+// One Tank serves for building and for dinner, so that the arms flow from the one into the other.
+view Daytime() {
+  live shown = in_the_tank()
+
+  <Tank
+    scene={@shown.0}
+    activity={@shown.1}
+    label="Inkling’s tank, with {words.puzzle_name(@shown.0.puzzle)}"
+  />
+  if game.beat is some(beat) { <Thought beat={beat}/> }
+}
+
+fn in_the_tank() -> (Scene, Activity) {
+  if game.beat is some(beat) { return (beat.scene, :working(beat.step)) }
+  if game.now.phase == :dinner and game.today is some(day) {
+    return (day.dinner.beats.last()?.scene else Scene(day.dinner.puzzle), :feeling(day.mood))
+  }
+
+  (Scene(bench.built), :waiting)
+}
