@@ -1,4 +1,5 @@
 // Chooses the picture for the time of day.
+import ../art/cutaway { Cutaway }
 import ../art/pose { Activity }
 import ../art/tank { Tank }
 import ../bench
@@ -8,7 +9,13 @@ import ../words
 import ./dinner { Thought }
 
 pub view Stage() {
-  <div class="stage" id="stage"><Daytime/></div>
+  <div class="stage" id="stage">
+    if game.now.phase == :morning {
+      <Cutaway ship={game.now.ship} found={game.now.found()} open={[]} trails={[]}/>
+    } else {
+      <Daytime/>
+    }
+  </div>
 }
 
 // One Tank serves for building and for dinner, so that the arms flow from the one into the other.

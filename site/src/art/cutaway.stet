@@ -1,0 +1,51 @@
+// The ship in the morning.
+import ../rules/puzzle { Puzzle }
+import ../rules/scene { Scene }
+import ../rules/ship { Place, Ship }
+import ./cabins { Cabins, Horizon }
+import ./fixtures { Fixture }
+import ./octopus { Octopus }
+import ./point { Point }
+import ./pose { Activity, Pose }
+import ./trail { Trail }
+
+pub view Cutaway(ship: Ship, found: [Place], open: [Place], trails: [Place]) {
+  <svg
+    class="cutaway"
+    viewBox="0 0 960 600"
+    role="img"
+    aria-label="The ship’s laboratory, store and deck"
+  >
+    <Horizon/>
+    <Cabins/>
+    <rect
+      x="40"
+      y="340"
+      width="180"
+      height="115"
+      rx="4"
+      fill="#176f85"
+      stroke="#bfe6ee"
+      stroke-width="4"
+    />
+    <rect x="42" y="439" width="176" height="14" fill="#ab9d78"/>
+    <Miniature at={Point(118, 398)} activity={:waiting}/>
+    for place in trails { <Trail place={place}/> }
+    for place in Place.all {
+      <Fixture
+        place={place}
+        fastening={ship.fastening(place)}
+        is_open={open.has(place)}
+        is_found={found.has(place)}
+      />
+    }
+  </svg>
+}
+
+view Miniature(at: Point, activity: Activity) {
+  live still = Pose(Scene(Puzzle { layers: [] }), activity, 0.0)
+
+  <g transform="translate({(at - @still.head * 0.3).pair()}) scale(0.3)">
+    <Octopus pose={@still} activity={activity} gaze={Point {}}/>
+  </g>
+}
