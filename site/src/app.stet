@@ -4,6 +4,7 @@ import ./game
 import ./panels/builder { Builder }
 import ./panels/dinner { Dinner }
 import ./panels/masthead { Masthead }
+import ./panels/morning { Morning }
 import ./panels/stage { Stage }
 
 view Page() {
@@ -14,6 +15,7 @@ view Page() {
       <section class="panel light">
         match (game.now.phase, game.today) {
           (:dinner, some(day)) => <Dinner day={day}/>
+          (:morning, some(day)) => <Morning visits={day.visits}/>
           else => <Builder/>
         }
       </section>

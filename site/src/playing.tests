@@ -19,3 +19,19 @@ pub fn fasten(tab: BrowserTab, side: Str, vessel: Int, latch: Str) {
   tab.click("{side} latch of vessel {vessel}")
   tab.click(latch)
 }
+
+pub fn serve_and_sleep(tab: BrowserTab) {
+  tab.click("Lower it into the tank")
+  tab.click("Skip to the end")
+  tab.click("Turn out the lights")
+}
+
+pub fn follow_the_marks(tab: BrowserTab) {
+  while tab.is_visible("Follow the marks") { tab.click("Follow the marks") }
+}
+
+pub fn live_a_day(tab: BrowserTab) {
+  serve_and_sleep(tab)
+  follow_the_marks(tab)
+  tab.click(css(".onward"))
+}

@@ -29,7 +29,7 @@ pub view Cutaway(ship: Ship, found: [Place], open: [Place], trails: [Place]) {
       stroke-width="4"
     />
     <rect x="42" y="439" width="176" height="14" fill="#ab9d78"/>
-    <Miniature at={Point(118, 398)} activity={:waiting}/>
+    <Miniature at={Point(118, 394)} activity={:waiting}/>
     for place in trails { <Trail place={place}/> }
     for place in Place.all {
       <Fixture
@@ -45,7 +45,7 @@ pub view Cutaway(ship: Ship, found: [Place], open: [Place], trails: [Place]) {
 view Miniature(at: Point, activity: Activity) {
   live still = Pose(Scene(Puzzle { layers: [] }), activity, 0.0)
 
-  <g transform="translate({(at - @still.head * 0.3).pair()}) scale(0.3)">
+  <g transform="translate({(at - @still.head * 0.25).pair()}) scale(0.25)">
     <Octopus pose={@still} activity={activity} gaze={Point {}}/>
   </g>
 }

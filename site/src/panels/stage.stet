@@ -1,5 +1,4 @@
 // Chooses the picture for the time of day.
-import ../art/cutaway { Cutaway }
 import ../art/pose { Activity }
 import ../art/tank { Tank }
 import ../bench
@@ -7,11 +6,12 @@ import ../game
 import ../rules/scene { Scene }
 import ../words
 import ./dinner { Thought }
+import ./morning { WetMarks }
 
 pub view Stage() {
   <div class="stage" id="stage">
-    if game.now.phase == :morning {
-      <Cutaway ship={game.now.ship} found={game.now.found()} open={[]} trails={[]}/>
+    if game.now.phase == :morning and game.today is some(day) {
+      <WetMarks visits={day.visits}/>
     } else {
       <Daytime/>
     }

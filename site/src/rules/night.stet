@@ -46,6 +46,11 @@ pub fn roam(ship: Ship, edit mind: Mind, found: [Place], restlessness: Int) -> L
   visits
 }
 
+// The places that these visits opened for the first time.
+pub fn finds(visits: [Visit]) -> List<Place> {
+  visits.filter(visit => visit.is_first_time and visit.attempt.is_solved).map(visit => visit.place)
+}
+
 fn Visit.cost(self) -> Int {
   is_find = @is_first_time or not @attempt.discoveries().is_empty()
   dead_ends(@attempt.beats) + (if is_find { cost_of_a_find } else { 0 })
@@ -62,6 +67,6 @@ fn choose_goal(ship: Ship, mind: Mind, opened: [Place]) -> Place {
     else next_gate
 }
 
-pub fn has_plan(ship: Ship, mind: Mind, place: Place) -> Bool {
+fn has_plan(ship: Ship, mind: Mind, place: Place) -> Bool {
   planner.reaches_crab(planner.plan(Scene(ship.puzzle(place)), mind, 0))
 }

@@ -2,7 +2,7 @@
 import json { Json }
 import ./attempt { Attempt, tackle }
 import ./mind { Mind }
-import ./night { Visit, roam }
+import ./night { Visit, finds, roam }
 import ./novelty { Memory, Mood, Novelty }
 import ./pieces { Latch }
 import ./puzzle { Puzzle }
@@ -98,10 +98,6 @@ pub fn Voyage.day_number(self) -> Int {
 
 // The places that it has opened, in the order that it first did so.
 pub fn Voyage.found(self) -> List<Place> { @days.flat_map(day => finds(day.visits)) }
-
-pub fn finds(visits: [Visit]) -> List<Place> {
-  visits.filter(visit => visit.is_first_time and visit.attempt.is_solved).map(visit => visit.place)
-}
 
 pub fn Voyage.ending(self) -> Ending? {
   if @found().has(:scupper) { return :escaped }

@@ -1,0 +1,72 @@
+// Following the wet marks. The keeper has inspected the first `game.position` visits, and can see
+// the marks as far as the next one.
+import ../art/cutaway { Cutaway }
+import ../art/fixtures
+import ../art/hardware { Badge }
+import ../game
+import ../rules/night { Visit, finds }
+import ../stories
+import ../words { capitalized }
+
+pub view WetMarks(visits: [Visit]) {
+  live inspected = visits[..min(game.position, visits.size)].list()
+  live in_sight = visits[..min(game.position + 1, visits.size)].map(visit => visit.place)
+
+  <Cutaway
+    ship={game.now.ship}
+    found={game.told.found() + finds(@inspected)}
+    open={@inspected.filter(visit => visit.attempt.is_solved).map(visit => visit.place)}
+    trails={@in_sight}
+  />
+  for index, place in @in_sight key index {
+    spot = fixtures.position(place)
+    <div class="pin" style.left="{spot.x / 9.6}%" style.top="{(spot.y - 52.0) / 6.0}%">
+      if index < @inspected.size {
+        <span class="number-tag" aria-hidden="true">"{index + 1}"</span>
+      } else {
+        <button
+          class="plain number-tag"
+          aria-label="Inspect the {place.label}"
+          on.click={game.advance()}
+        >
+          "?"
+        </button>
+      }
+    </div>
+  }
+  <div class="nightfall" aria-hidden="true">"That night…"</div>
+}
+
+pub view Morning(visits: [Visit]) {
+  <h2>"The next morning"</h2>
+  <p class="muted">"There are wet marks on the glass. Where did Inkling go?"</p>
+  <ol class="clues" aria-live="polite">
+    for index, visit in visits key index {
+      if index < game.position { <Clue number={index + 1} visit={visit}/> }
+    }
+  </ol>
+  if game.is_telling {
+    <button class="follow" autofocus on.click={game.advance()}>"Follow the marks"</button>
+  } else {
+    <p class="muted">"The trail ends here."</p>
+    <button class="primary onward" autofocus on.click={game.give(:next_day)}>
+      if game.now.ending() is none {
+        "Start day {game.now.day_number() + 1}"
+      } else {
+        "See how it ends"
+      }
+    </button>
+  }
+}
+
+view Clue(number: Int, visit: Visit) {
+  <li>
+    <header>
+      <span class="number-tag" aria-hidden="true">"{number}"</span>
+      <h3>{capitalized(visit.place.label)}</h3>
+      for index, piece in visit.attempt.puzzle.pieces() key index { <Badge piece={piece}/> }
+    </header>
+    <p>{stories.clue(visit)}</p>
+    if stories.lesson(visit.attempt) is some(lesson) { <p class="lesson">{lesson}</p> }
+  </li>
+}

@@ -1,0 +1,42 @@
+import test_tabs { css }
+import ../playing { build, follow_the_marks, live_a_day, serve_and_sleep, set_sail }
+
+with test_tabs
+
+test "the marks show one leg at a time, and a place opens once it's inspected" {
+  tab = set_sail()
+  live_a_day(tab)
+
+  // The same dinner again is a bore, which leaves energy for more than one find. Only the ink
+  // opens by pulling or sliding alone, so the rest goes on the next gate.
+  serve_and_sleep(tab)
+  expect tab.count(css(".trail")) == 1 and tab.count(css(".fixture.open")) == 0
+  tab.click("Inspect the tank lid")
+  expect tab.count(css(".trail")) == 2 and tab.count(css(".trail.to-ink_bottle")) == 1
+  expect tab.count(css(".at-tank_lid.open")) == 1 and tab.count(css(".mess")) == 0
+  follow_the_marks(tab)
+  expect tab.texts(css(".clues h3")) == ["Tank lid", "Ink bottle", "Air vent"]
+  expect tab.is_visible("Opened again. The marks lead on.")
+  expect tab.count(css(".mess")) == 1 and tab.count(css(".at-ink_bottle .mess")) == 1
+  expect tab.has_text(css(".clues"), "The spring clip is covered in sucker marks, but it held.")
+  tab.click("Start day 3")
+  expect tab.is_visible("Day 3 of 12") and tab.is_visible("Spirits 48")
+}
+
+test "a bored octopus teaches itself to open its tank" {
+  tab = set_sail()
+  build(tab, ["plugged flask"])
+  serve_and_sleep(tab)
+  follow_the_marks(tab)
+  expect tab.texts(css(".lesson")) == ["It taught itself to slide."]
+}
+
+test "a delighted octopus makes one guess at a lid that it doesn't know" {
+  tab = set_sail()
+  build(tab, ["screw jar"])
+  serve_and_sleep(tab)
+  follow_the_marks(tab)
+  expect tab.texts(css(".clues p"))
+    == ["The tank lid is covered in sucker marks, but it held. Inkling has ruled out pulling."]
+  expect tab.count(css(".fixture.open")) == 0
+}

@@ -1,0 +1,44 @@
+// What the keeper finds in the morning.
+import ./rules/attempt { Attempt }
+import ./rules/night { Visit }
+import ./rules/ship { Place }
+import ./words { listed }
+
+table first_time(place: Place) -> Str {
+  :tank_lid    => "The lid is ajar, and wet on the outside. Inkling is back in the water, looking like nothing happened."
+  :air_vent    => "The marks cross the ceiling and vanish into the vent. It has found the store."
+  :deck_hatch  => "The hatch is wide open. It has been on deck, and it has smelled the sea."
+  :scupper     => "The bung is rolling about on the deck. The marks go out through the scupper, and none come back."
+  :ink_bottle  => "Someone has added to the chief scientist’s notes, in eight different hands."
+  :biscuit_jar => "Every biscuit has been taken out, tasted and rejected."
+  :radio       => "The radio is tuned to a polka station. The night watch had been blaming each other."
+  :chart_tube  => "The chart is spread on the floor, with a damp new course marked toward the reef."
+  :crab_barrel => "So that’s where dinner comes from. The survivors are all over the store."
+  :paint_can   => "The store has a mural now, in lifeboat orange. The bosun says that it shows promise."
+  :flag_locker => "The ship has been signaling “I require a tug” since three in the morning."
+}
+
+pub fn clue(visit: Visit) -> Text {
+  if not visit.attempt.is_solved { return setback(visit) }
+  if visit.is_first_time { first_time(visit.place) } else { "Opened again. The marks lead on." }
+}
+
+// An attempt that fails at night always ends on a dead end, at the piece that stopped it.
+fn setback(visit: Visit) -> Text {
+  some(:work(part, _)) =
+    visit.attempt.beats.last()?.step.act else panic("it gave up without trying")
+  piece = visit.attempt.puzzle.piece(part) else panic("no such piece")
+  var tried = List<Text>()
+  for beat in visit.attempt.beats {
+    if beat.step.act is :work(other, move) and other == part { tried.push(move.gerund) }
+  }
+
+  obstacle = if piece.is_vessel { visit.place.label } else { piece.label }
+  "The {obstacle} is covered in sucker marks, but it held. Inkling has ruled out {listed(tried)}."
+}
+
+pub fn lesson(attempt: Attempt) -> Text? {
+  moves = attempt.discoveries()
+  if moves.is_empty() { return none }
+  "It taught itself {listed(moves.map(move => "to {move.name}"))}."
+}
