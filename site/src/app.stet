@@ -5,6 +5,7 @@ import ./panels/builder { Builder }
 import ./panels/dinner { Dinner }
 import ./panels/masthead { Masthead }
 import ./panels/morning { Morning }
+import ./panels/route { Route }
 import ./panels/stage { Stage }
 
 view Page() {
@@ -15,10 +16,11 @@ view Page() {
       <section class="panel light">
         match (game.now.phase, game.today) {
           (:dinner, some(day)) => <Dinner day={day}/>
-          (:morning, some(day)) => <Morning visits={day.visits}/>
+          (:morning, _) => <Morning/>
           else => <Builder/>
         }
       </section>
+      <Route/>
     </main>
     <tooltips.Tooltips/>
   </div>

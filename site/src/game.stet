@@ -2,6 +2,7 @@
 import json { Json }
 import storage
 import ./rules/attempt { Beat }
+import ./rules/night { Visit, finds }
 import ./rules/voyage { Order, Voyage }
 
 data Save { seed: Int, orders: List<Order> = [] }
@@ -33,6 +34,15 @@ pub live beat: Beat? = if @now.phase == :dinner and @today is some(day) {
 
 // The voyage as far as the keeper has seen it, so that no gauge gives away how a story ends.
 pub live told = if @is_telling { before_last_order(@save.value) } else { @now }
+
+pub live inspected: List<Visit> = if @now.phase == :morning and @today is some(day) {
+  day.visits[..min(@position, day.visits.size)].list()
+} else {
+  []
+}
+
+pub live found = if @is_telling { @told.found() + finds(@inspected) } else { @now.found() }
+pub live mind = @beat?.mind else @inspected.last()?.attempt.beats.last()?.mind else @told.mind
 
 fn before_last_order(saved: Save) -> Voyage {
   Voyage(saved.seed, orders: saved.orders[..saved.orders.size - 1])

@@ -4,24 +4,23 @@ import ../art/cutaway { Cutaway }
 import ../art/fixtures
 import ../art/hardware { Badge }
 import ../game
-import ../rules/night { Visit, finds }
+import ../rules/night { Visit }
 import ../stories
 import ../words { capitalized }
 
 pub view WetMarks(visits: [Visit]) {
-  live inspected = visits[..min(game.position, visits.size)].list()
   live in_sight = visits[..min(game.position + 1, visits.size)].map(visit => visit.place)
 
   <Cutaway
     ship={game.now.ship}
-    found={game.told.found() + finds(@inspected)}
-    open={@inspected.filter(visit => visit.attempt.is_solved).map(visit => visit.place)}
+    found={game.found}
+    open={game.inspected.filter(visit => visit.attempt.is_solved).map(visit => visit.place)}
     trails={@in_sight}
   />
   for index, place in @in_sight key index {
     spot = fixtures.position(place)
     <div class="pin" style.left="{spot.x / 9.6}%" style.top="{(spot.y - 52.0) / 6.0}%">
-      if index < @inspected.size {
+      if index < game.inspected.size {
         <span class="number-tag" aria-hidden="true">"{index + 1}"</span>
       } else {
         <button
@@ -37,13 +36,11 @@ pub view WetMarks(visits: [Visit]) {
   <div class="nightfall" aria-hidden="true">"That night…"</div>
 }
 
-pub view Morning(visits: [Visit]) {
+pub view Morning() {
   <h2>"The next morning"</h2>
   <p class="muted">"There are wet marks on the glass. Where did Inkling go?"</p>
   <ol class="clues" aria-live="polite">
-    for index, visit in visits key index {
-      if index < game.position { <Clue number={index + 1} visit={visit}/> }
-    }
+    for index, visit in game.inspected key index { <Clue number={index + 1} visit={visit}/> }
   </ol>
   if game.is_telling {
     <button class="follow" autofocus on.click={game.advance()}>"Follow the marks"</button>

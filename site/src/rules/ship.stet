@@ -2,7 +2,7 @@
 // is fastened with the same pieces as its dinner.
 import json { Json }
 import random
-import ./pieces { Latch, Vessel, latches }
+import ./pieces { Latch, Move, Vessel, latches }
 import ./puzzle { Layer, Puzzle }
 
 // `room` is how many gates lie between the tank and the place. A gate leads to the next room, and
@@ -52,6 +52,11 @@ pub fn Ship.fastening(self, place: Place) -> Layer { @fastenings[Int(place)] }
 
 // A place is opened by the same rules as a dinner. The crew leave each key beside its padlock.
 pub fn Ship.puzzle(self, place: Place) -> Puzzle { Puzzle { layers: [@fastening(place)] } }
+
+pub fn Ship.moves_to_the_sea(self) -> List<Move> {
+  in_the_way = gates.flat_map(gate => @fastening(gate).pieces())
+  Move.all.filter(move => in_the_way.any(piece => piece.move == move))
+}
 
 pub fn Ship.has_room_for_latch(self, place: Place) -> Bool { @fastening(place).lower is none }
 

@@ -1,0 +1,40 @@
+import test_tabs { css }
+import ../playing { build, follow_the_marks, serve_and_sleep, set_sail }
+
+with test_tabs
+
+test "the route marks a move at the moment that it's learned" {
+  tab = set_sail()
+  expect tab.texts(css(".route .need")) == ["slide", "press", "squeeze", "twist", "unlock", "pull"]
+  tab.click("Lower it into the tank")
+  expect tab.texts(css(".route .known")) == ["pull"] and tab.is_visible("Inkling is 5 moves short")
+  tab.click("One step")
+  expect tab.texts(css(".route .known")) == ["slide", "pull"]
+  expect tab.is_visible("Inkling is 4 moves short")
+}
+
+test "the route doesn't give away what was learned in the night" {
+  tab = set_sail()
+  build(tab, ["plugged flask"])
+  serve_and_sleep(tab)
+  expect tab.texts(css(".route .known")) == ["pull"]
+  tab.click("Follow the marks")
+  expect tab.texts(css(".route .known")) == ["slide", "pull"]
+}
+
+test "spare latches keep the octopus in, and run out after two" {
+  tab = set_sail()
+  tab.click("Add a latch to the tank lid")
+  tab.click("Fit a knot")
+  expect tab.is_visible("1 spare latch") and tab.is_visible("Inkling is 6 moves short")
+
+  // The scupper already has a padlock, so a second one adds no move to learn.
+  tab.click("Add a latch to the deck hatch")
+  tab.click("Fit a padlock")
+  expect tab.is_visible("0 spare latches") and tab.is_visible("Inkling is 6 moves short")
+  expect not tab.is_visible("Add a latch to the tank lid")
+  serve_and_sleep(tab)
+  follow_the_marks(tab)
+  expect tab.has_text(css(".clues"), "The knot is covered in sucker marks, but it held.")
+  expect tab.count(css(".at-tank_lid .is-knot")) == 1
+}
