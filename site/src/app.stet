@@ -1,27 +1,37 @@
 // A game about building food puzzles for an octopus that remembers how it opened them.
+import widgets/dialog
 import widgets/tooltips
+import ./bench
 import ./game
 import ./panels/builder { Builder }
 import ./panels/dinner { Dinner }
+import ./panels/farewell { Farewell }
 import ./panels/masthead { Masthead }
 import ./panels/morning { Morning }
 import ./panels/route { Route }
 import ./panels/stage { Stage }
 
+fn start_over() {
+  game.start_over()
+  bench.start_over()
+}
+
 view Page() {
   <div class="page dark">
-    <Masthead/>
+    <Masthead on.restart={start_over()}/>
     <main>
       <Stage/>
       <section class="panel light">
         match (game.now.phase, game.today) {
           (:dinner, some(day)) => <Dinner day={day}/>
           (:morning, _) => <Morning/>
+          (:over(ending), _) => <Farewell ending={ending} on.restart={start_over()}/>
           else => <Builder/>
         }
       </section>
       <Route/>
     </main>
+    <dialog.ConfirmDialog/>
     <tooltips.Tooltips/>
   </div>
 }

@@ -13,3 +13,4 @@ pub fn remove(id: Int) { @work.remove(id) }
 pub fn move(id: Int, depth: Size) { @work.move(id, depth) }
 pub fn set_latch(id: Int, slot: Slot, latch: Latch?) { @work.set_latch(id, slot, latch) }
 pub fn hide_key(depth: Size) { @work.key_depth = depth }
+pub fn start_over() { @work = first_draft }

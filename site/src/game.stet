@@ -8,7 +8,9 @@ import ./rules/voyage { Order, Voyage }
 data Save { seed: Int, orders: List<Order> = [] }
 Save is Json
 
-var first_seed = Random.below(1_000_000)
+const seed_count = 1_000_000
+
+var first_seed = Random.below(seed_count)
 live save = storage.slot("voyage", Save { seed: @first_seed }, on.outside_change: rewind())
 
 pub live now = Voyage(@save.value.seed, orders: @save.value.orders)
@@ -52,6 +54,11 @@ pub fn give(order: Order) {
   var trial = copy @now
   if not trial.obey(order) { return }
   @save.change(it => it.orders.push(order))
+  rewind()
+}
+
+pub fn start_over() {
+  @save.set(Save { seed: Random.below(seed_count) })
   rewind()
 }
 

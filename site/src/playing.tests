@@ -1,13 +1,34 @@
 // Steps that the page tests share.
+import json
 import test_tabs { BrowserTab, css, open_tab }
+import ./rules/pieces { Latch, Piece, Vessel }
+import ./rules/puzzle { Layer, Puzzle }
+import ./rules/voyage { Order }
 
 // Opens the page on a known voyage, since the seed decides the ship's latches and the hunches.
-pub fn set_sail(seed: Int = 1) -> BrowserTab {
+// Each of `dinners` is a day gone by, with its layers from the outside in, as in "box+hook flask".
+pub fn set_sail(dinners: [Str] = []) -> BrowserTab {
+  var orders = List<Order>()
+  for dinner in dinners {
+    orders.extend([
+      :serve(Puzzle { layers: dinner.words().list().map(layer_named) }),
+      :lights_out,
+      :next_day,
+    ])
+  }
+
   tab = open_tab("/")
   tab.set_frame_rate(2)
-  tab.store(:local, "voyage", "\{\"seed\": {seed}}")
+  tab.store(:local, "voyage", "\{\"seed\": 1, \"orders\": {json.encode(orders)}}")
   tab
 }
+
+fn layer_named(name: Str) -> Layer {
+  (vessel, latch) = name.cut('+')
+  Layer { vessel: Vessel(piece_named(vessel)), upper: latch.map(word => Latch(piece_named(word))) }
+}
+
+fn piece_named(name: Str) -> Piece { Piece.from_name(name) else panic("no such piece") }
 
 // Clears the bench, and wraps the crab in these vessels from the inside out.
 pub fn build(tab: BrowserTab, vessels: [Str]) {

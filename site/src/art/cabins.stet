@@ -24,6 +24,21 @@ pub view Horizon() {
   />
 }
 
+pub view Harbor() {
+  <g class="harbor">
+    <path fill="#6f9c6b" d="M 520 104 Q 600 44 700 70 Q 800 10 960 46 V 104 Z"/>
+    for house in 0..7 {
+      <g transform="translate({690 + house * 38} {84 - house % 3 * 13})">
+        <rect width="24" height="17" fill="#fffdf5"/>
+        <path fill="#a8472f" d="M -3 0 l 15 -11 l 15 11 Z"/>
+      </g>
+    }
+    <path fill="#fffdf5" d="M 592 84 l 5 -56 h 14 l 5 56 Z"/>
+    <path fill="#e2553b" d="M 595 50 h 18 l 1 13 h -20 Z M 593 20 l 11 -11 l 11 11 Z"/>
+    <rect x="597" y="20" width="14" height="9" fill="#ffc933"/>
+  </g>
+}
+
 pub view Cabins() {
   <Deck/>
   <rect y="198" width="960" height="402" fill="#27404f"/>

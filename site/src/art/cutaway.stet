@@ -2,14 +2,22 @@
 import ../rules/puzzle { Puzzle }
 import ../rules/scene { Scene }
 import ../rules/ship { Place, Ship }
-import ./cabins { Cabins, Horizon }
+import ./cabins { Cabins, Harbor, Horizon }
 import ./fixtures { Fixture }
 import ./octopus { Octopus }
 import ./point { Point }
 import ./pose { Activity, Pose }
 import ./trail { Trail }
 
-pub view Cutaway(ship: Ship, found: [Place], open: [Place], trails: [Place]) {
+pub type Whereabouts = in_tank | in_port | missing | at_sea
+
+pub view Cutaway(
+  ship: Ship,
+  found: [Place],
+  inkling: Whereabouts,
+  open: [Place] = [],
+  trails: [Place] = [],
+) {
   <svg
     class="cutaway"
     viewBox="0 0 960 600"
@@ -17,6 +25,13 @@ pub view Cutaway(ship: Ship, found: [Place], open: [Place], trails: [Place]) {
     aria-label="The ship’s laboratory, store and deck"
   >
     <Horizon/>
+    if inkling == :in_port { <Harbor/> }
+    if inkling == :at_sea {
+      <g class="at-sea" transform="translate(620 80) scale(2)">
+        <Miniature at={Point {}} activity={:feeling(:delighted)}/>
+        <rect x="-80" y="9" width="160" height="40" fill="#3589a6" opacity="0.6"/>
+      </g>
+    }
     <Cabins/>
     <rect
       x="40"
@@ -29,7 +44,7 @@ pub view Cutaway(ship: Ship, found: [Place], open: [Place], trails: [Place]) {
       stroke-width="4"
     />
     <rect x="42" y="439" width="176" height="14" fill="#ab9d78"/>
-    <Miniature at={Point(118, 394)} activity={:waiting}/>
+    if inkling is :in_tank | :in_port { <Miniature at={Point(118, 394)} activity={:waiting}/> }
     for place in trails { <Trail place={place}/> }
     for place in Place.all {
       <Fixture

@@ -1,9 +1,21 @@
 // The title, and how the voyage is going.
 import icons { Icon }
+import widgets/dialog
 import ../game
 import ../rules/voyage { days_to_port }
 
-pub view Masthead() {
+pub view Masthead(on.restart) {
+  fn ask_to_restart() {
+    is_sure = await dialog.confirm(
+      "Start a new voyage?",
+      detail: "This one will be lost.",
+      accept: "Start over",
+      decline: "Keep going",
+      is_destructive: true,
+    )
+    if is_sure { await on.restart() }
+  }
+
   <header>
     <h1>"Keeping the Octopus Busy"</h1>
     <div class="gauge">
@@ -23,6 +35,9 @@ pub view Masthead() {
       <div class="course" aria-hidden="true">
         <div class="level"><div style.width="{game.told.spirits}%"></div></div>
       </div>
+    </div>
+    <div class="row">
+      <button class="small" on.click={await ask_to_restart()}>"New voyage"</button>
     </div>
   </header>
 }

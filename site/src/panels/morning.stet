@@ -14,6 +14,7 @@ pub view WetMarks(visits: [Visit]) {
   <Cutaway
     ship={game.now.ship}
     found={game.found}
+    inkling={if game.now.ending() == :escaped { :missing } else { :in_tank }}
     open={game.inspected.filter(visit => visit.attempt.is_solved).map(visit => visit.place)}
     trails={@in_sight}
   />

@@ -1,4 +1,5 @@
 // Chooses the picture for the time of day.
+import ../art/cutaway { Cutaway }
 import ../art/pose { Activity }
 import ../art/tank { Tank }
 import ../bench
@@ -12,6 +13,12 @@ pub view Stage() {
   <div class="stage" id="stage">
     if game.now.phase == :morning and game.today is some(day) {
       <WetMarks visits={day.visits}/>
+    } else if game.now.phase is :over(ending) {
+      <Cutaway
+        ship={game.now.ship}
+        found={game.found}
+        inkling={if ending == :in_port { :in_port } else { :at_sea }}
+      />
     } else {
       <Daytime/>
     }

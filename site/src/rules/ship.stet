@@ -24,6 +24,7 @@ pub table Place | label: Str      | room: Int | vessel: Vessel {
 pub Place is Json
 
 pub const gates: List<Place> = [:tank_lid, :air_vent, :deck_hatch, :scupper]
+pub const diversions = Place.all.filter(place => not place.is_gate())
 
 pub fn Place.is_gate(self) -> Bool { self is :tank_lid | :air_vent | :deck_hatch | :scupper }
 

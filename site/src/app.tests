@@ -1,0 +1,81 @@
+import test_tabs { css, open_tab, wait }
+import ./playing { build, fasten, follow_the_marks, live_a_day, serve_and_sleep, set_sail }
+
+with test_tabs
+
+test "a keeper who never changes the puzzle loses the octopus, and can sail again" {
+  tab = set_sail(dinners: ["flask", "flask", "flask", "flask"])
+  build(tab, ["plugged flask"])
+  live_a_day(tab)
+  expect tab.is_visible("The captain steps in") and tab.is_visible("Spirits 0")
+  expect tab.count(css(".at-sea .octopus")) == 1 and tab.count(css(".octopus")) == 1
+  tab.click("Sail again")
+  expect tab.is_visible("Day 1 of 12") and tab.is_visible("Spirits 50")
+  expect tab.texts(css(".layer strong")) == ["Sliding box", "Plugged flask"]
+}
+
+test "a spare latch in the nick of time gets the octopus to port" {
+  set_time_limit(120s)
+
+  // By now it's a night away from solving the scupper's padlock.
+  tab = set_sail(dinners: [
+    "box flask", "jar", "tube", "box+hook", "flask+hook jar+hook", "tube+hook box jar",
+    "box+clip", "flask+clip flask tube+clip", "jar+clip jar box", "tube tube flask box",
+  ])
+  tab.click("Add a latch to the tank lid")
+  tab.click("Fit a knot")
+  build(tab, ["screw jar", "flap tube", "sliding box", "sliding box"])
+  live_a_day(tab)
+  build(tab, ["plugged flask", "screw jar", "flap tube", "screw jar"])
+  for vessel in 1..=2 { fasten(tab, "Upper", vessel, "Spring clip") }
+  live_a_day(tab)
+  expect tab.is_visible("Land ho!") and tab.count(css(".harbor")) == 1
+  expect tab.has_text(css(".panel"), "in splendid spirits") and tab.is_visible("Spirits 99")
+
+  // The one dull day was the seventh, since it had taught itself the clip the night before.
+  expect tab.texts(css(".summary dd")) == ["12", "6 of 8", "5 of 7", "4", "7", "1", "0"]
+}
+
+test "a keeper who teaches every move finds the tank empty" {
+  tab = set_sail(dinners: ["box flask", "jar", "tube", "box+clip", "box+padlock"])
+  serve_and_sleep(tab)
+  expect tab.count(css(".octopus")) == 0
+  follow_the_marks(tab)
+  expect tab.texts(css(".clues h3")) == ["Tank lid", "Air vent", "Deck hatch", "Scupper"]
+  tab.click("See how it ends")
+  expect tab.is_visible("Gone to sea") and tab.is_visible("Inkling knows every move that it needs")
+}
+
+test "a voyage is given up only once that's confirmed" {
+  tab = set_sail(dinners: ["box flask"])
+  tab.click("Lower it into the tank")
+  tab.click("New voyage")
+  tab.click("Keep going")
+  expect tab.is_visible("Day 2 of 12")
+  tab.click("New voyage")
+  tab.click("Start over")
+  wait(10s)
+  expect tab.is_visible("Day 1 of 12") and tab.is_visible("Build today’s dinner")
+}
+
+test "two tabs play the same voyage" {
+  first = set_sail()
+  second = open_tab("/")
+  second.set_frame_rate(2)
+  first.click("Lower it into the tank")
+  first.click("Skip to the end")
+  second.click("Skip to the end")
+  second.click("Turn out the lights")
+  expect first.is_visible("Follow the marks") and first.count(css(".clues li")) == 0
+}
+
+test "a damaged save starts a new voyage" {
+  tab = set_sail(dinners: ["box flask"])
+  tab.store(
+    :local,
+    "voyage",
+    `{"seed": 1, "orders": [{"serve": {"layers": [{"vessel": "hook"}]}}]}`,
+  )
+  tab.reload()
+  expect tab.is_visible("Day 1 of 12") and tab.is_visible("Build today’s dinner")
+}
