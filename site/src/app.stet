@@ -8,6 +8,7 @@ import ./panels/dinner { Dinner }
 import ./panels/farewell { Farewell }
 import ./panels/masthead { Masthead }
 import ./panels/morning { Morning }
+import ./panels/notebook { Notebook }
 import ./panels/route { Route }
 import ./panels/stage { Stage }
 
@@ -31,6 +32,7 @@ view Page() {
       </section>
       <Route/>
     </main>
+    <Notebook/>
     <dialog.ConfirmDialog/>
     <tooltips.Tooltips/>
   </div>

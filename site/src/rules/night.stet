@@ -51,9 +51,13 @@ pub fn finds(visits: [Visit]) -> List<Place> {
   visits.filter(visit => visit.is_first_time and visit.attempt.is_solved).map(visit => visit.place)
 }
 
+// Getting past a new latch on an old gate is as good as finding a new place.
+pub fn Visit.is_breakthrough(self) -> Bool {
+  @is_first_time or not @attempt.discoveries().is_empty()
+}
+
 fn Visit.cost(self) -> Int {
-  is_find = @is_first_time or not @attempt.discoveries().is_empty()
-  dead_ends(@attempt.beats) + (if is_find { cost_of_a_find } else { 0 })
+  dead_ends(@attempt.beats) + (if @is_breakthrough() { cost_of_a_find } else { 0 })
 }
 
 // It makes for the sea if it has a plan for the next gate. Failing that, any new diversion that it

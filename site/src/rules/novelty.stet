@@ -1,5 +1,5 @@
 // What makes a box fun, which is only ever what's new about it.
-import ./pieces { Latch, Move, Vessel }
+import ./pieces { Latch, Move, Vessel, latches, vessels }
 import ./puzzle { Puzzle }
 
 pub const points_for_move = 3
@@ -17,6 +17,10 @@ pub table Mood | spirits: Int | restlessness: Int {
 // Something that's directly inside a vessel, or fastened to it.
 pub type Partner = crab | inner(Vessel) | latch(Latch)
 pub data Pairing { vessel: Vessel, partner: Partner }
+
+pub const all_partners: List<Partner> = [Partner.crab].list()
+  + vessels.map(vessel => Partner.inner(vessel))
+  + latches.map(latch => Partner.latch(latch))
 
 // Lists each of a puzzle's pairings once, from the outside in.
 pub fn pairings(puzzle: Puzzle) -> List<Pairing> {
