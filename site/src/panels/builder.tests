@@ -52,3 +52,11 @@ test "the keeper is warned of a puzzle that takes nine arms" {
   for vessel in 1..=4 { fasten(tab, "Upper", vessel, "Spring clip") }
   expect tab.is_visible("This takes 9 arms at once. Inkling has eight, and will sulk.")
 }
+
+test "a dull puzzle gets ideas that use only known moves" {
+  tab = set_sail(dinners: ["box flask"])
+  expect tab.is_visible("It has seen all of this before") and tab.has_text(css(".total"), "bored")
+  tab.click("Wrap it in a plugged flask")
+  expect tab.texts(css(".caution"))
+    == ["Still fresh, with nothing to teach: flask in flask, crab in box, box in box."]
+}

@@ -15,3 +15,4 @@
 }
 
 .risk { background: #f9d9cd; color: #7d2410; }
+.idea { background: #d9ecdd; color: #1c4d33; }

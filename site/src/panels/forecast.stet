@@ -1,6 +1,6 @@
 // What a puzzle would be worth, and what it might cost.
 import ../game
-import ../rules/novelty { Novelty, amused_from, delighted_from, points_for_move }
+import ../rules/novelty { Novelty, Pairing, amused_from, delighted_from, points_for_move }
 import ../rules/pieces { Move }
 import ../rules/puzzle { Puzzle }
 import ../rules/ship { gates }
@@ -29,7 +29,19 @@ pub view Forecast(puzzle: Puzzle) {
       </p>
     }
     <Risks moves={@fresh.moves}/>
+    if @fresh.points() < amused_from { <Ideas counted={@fresh.pairings}/> }
   </div>
+}
+
+view Ideas(counted: List<Pairing>) {
+  live ideas =
+    game.now.memory.safe_pairings(game.now.mind.known).filter(idea => not counted.has(idea))
+
+  if not @ideas.is_empty() {
+    <p class="caution idea">
+      "Still fresh, with nothing to teach: {@ideas[..min(@ideas.size, 4)].map(pairing_name).join(", ")}."
+    </p>
+  }
 }
 
 view Risks(moves: List<Move>) {

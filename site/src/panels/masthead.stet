@@ -3,8 +3,11 @@ import icons { Icon }
 import widgets/dialog
 import ../game
 import ../rules/voyage { days_to_port }
+import ./help { Help }
 
 pub view Masthead(on.restart) {
+  var is_help_open = false
+
   fn ask_to_restart() {
     is_sure = await dialog.confirm(
       "Start a new voyage?",
@@ -37,7 +40,9 @@ pub view Masthead(on.restart) {
       </div>
     </div>
     <div class="row">
+      <button class="small" on.click={@is_help_open = true}>"How to play"</button>
       <button class="small" on.click={await ask_to_restart()}>"New voyage"</button>
     </div>
   </header>
+  if @is_help_open { <Help on.close={@is_help_open = false}/> }
 }

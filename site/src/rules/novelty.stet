@@ -59,6 +59,20 @@ pub fn Memory.novelty(self, puzzle: Puzzle, known: [Move]) -> Novelty {
   }
 }
 
+// The pairings that are still fresh, and would teach the octopus nothing.
+pub fn Memory.safe_pairings(self, known: [Move]) -> List<Pairing> {
+  partners = all_partners.filter(partner => match partner {
+    :crab => true
+    :inner(vessel) => known.has(vessel.move)
+    :latch(latch) => known.has(latch.move)
+  })
+
+  vessels
+    .filter(vessel => known.has(vessel.move))
+    .flat_map(vessel => partners.map(partner => Pairing { vessel, partner }))
+    .filter(pairing => not @seen.has(pairing))
+}
+
 pub fn Memory.remember(edit self, puzzle: Puzzle) {
   for pairing in pairings(puzzle) { @seen.push_unique(pairing) }
   @most_arms = max(@most_arms, puzzle.arms_needed())

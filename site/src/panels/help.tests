@@ -1,0 +1,24 @@
+import test_tabs { css }
+import ../playing { live_a_day, set_sail }
+
+with test_tabs
+
+test "the welcome is for the first day only" {
+  tab = set_sail()
+  expect tab.count(css(".welcome")) == 1
+  live_a_day(tab)
+  expect tab.count(css(".welcome")) == 0
+}
+
+test "the help gives each mood's cause and effect" {
+  tab = set_sail()
+  tab.click("How to play")
+  expect tab.texts(css("dialog li")) == [
+    "Delighted, from 5 fun: +10 spirits, and up to 1 wrong guess that night",
+    "Amused, from 3 fun: +3 spirits, and up to 3 wrong guesses that night",
+    "Bored, with less: −12 spirits, and up to 6 wrong guesses that night",
+    "Sulking, if it can’t get in: −18 spirits, and up to 6 wrong guesses that night",
+  ]
+  tab.click("Back to the tank")
+  expect tab.count(css("dialog")) == 0
+}
