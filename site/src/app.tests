@@ -79,3 +79,11 @@ test "a damaged save starts a new voyage" {
   tab.reload()
   expect tab.is_visible("Day 1 of 12") and tab.is_visible("Build today’s dinner")
 }
+
+test "the game goes on when nothing can be saved" {
+  tab = set_sail()
+  tab.set_storage_full(true)
+  tab.click("Wrap it in a plugged flask")
+  live_a_day(tab)
+  expect tab.is_visible("Day 2 of 12") and tab.count(css(".layer")) == 3
+}

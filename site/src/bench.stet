@@ -1,16 +1,23 @@
 // The workbench. It keeps yesterday's puzzle, as a start on today's.
+import storage
 import ./rules/draft { Draft }
 import ./rules/pieces { Latch, Vessel }
 import ./rules/puzzle { Slot }
 
 const first_draft = Draft.of([:flask, :box])
 
-pub var work = first_draft
+live save = storage.slot("bench", first_draft)
+
+pub live work = @save.value
 pub live built = @work.puzzle()
 
-pub fn wrap(vessel: Vessel) { @work.wrap(vessel) }
-pub fn remove(id: Int) { @work.remove(id) }
-pub fn move(id: Int, depth: Size) { @work.move(id, depth) }
-pub fn set_latch(id: Int, slot: Slot, latch: Latch?) { @work.set_latch(id, slot, latch) }
-pub fn hide_key(depth: Size) { @work.key_depth = depth }
-pub fn start_over() { @work = first_draft }
+pub fn wrap(vessel: Vessel) { @save.change(it => it.wrap(vessel)) }
+pub fn remove(id: Int) { @save.change(it => it.remove(id)) }
+pub fn move(id: Int, depth: Size) { @save.change(it => it.move(id, depth)) }
+
+pub fn set_latch(id: Int, slot: Slot, latch: Latch?) {
+  @save.change(it => it.set_latch(id, slot, latch))
+}
+
+pub fn hide_key(depth: Size) { @save.change(it => it.key_depth = depth) }
+pub fn start_over() { @save.set(first_draft) }

@@ -60,3 +60,12 @@ test "a dull puzzle gets ideas that use only known moves" {
   expect tab.texts(css(".caution"))
     == ["Still fresh, with nothing to teach: flask in flask, crab in box, box in box."]
 }
+
+test "a half-built puzzle survives a reload" {
+  tab = set_sail()
+  tab.click("Wrap it in a flap tube")
+  fasten(tab, "Upper", 3, "Hook")
+  tab.reload()
+  expect tab.attribute(css(".tank"), "aria-label")
+    == "Inkling’s tank, with a crab in a plugged flask with a hook, in a sliding box, in a flap tube"
+}

@@ -1,4 +1,5 @@
 // The puzzle that's on the workbench.
+import json { Json }
 import ./pieces { Latch, Vessel }
 import ./puzzle { Layer, Puzzle, Slot, max_layers }
 
@@ -6,6 +7,8 @@ pub data Row { key id: Int, layer: Layer }
 
 pub data Draft { rows: List<Row> = [], key_depth: Size = 0 }
   where rows.size <= max_layers and key_depth <= rows.size
+
+pub Draft is Json
 
 pub fn Draft.of(vessels_from_inside: [Vessel]) -> Draft {
   var draft = Draft {}
