@@ -9,6 +9,9 @@ import ./point { Point, rounded, spread_along }
 const joints = 30
 const floor_level = 572.0
 
+// An idle arm begins to give way at this distance from the puzzle.
+const cushion = 70.0
+
 pub type Activity = waiting | working(Step) | feeling(Mood)
 
 // Each arm is a line of joints, from its root to its tip.
@@ -59,7 +62,7 @@ fn home(puzzle: Puzzle, activity: Activity) -> Point {
     :working(_) => Point(doorstep(puzzle, 0).x - 140.0, 262)
     :feeling(:sulking) => Point(160, 470)
     :feeling(:bored) => Point(250, 410)
-    else => Point(330.0 - 33.0 * F64(puzzle.layers.size), 235)
+    else => Point(285.0 - 20.0 * F64(puzzle.layers.size), 250)
   }
 }
 
@@ -159,10 +162,16 @@ fn drifting(root: Point, arm: Int, seconds: F64, activity: Activity) -> List<Poi
 fn kept_outside(puzzle: Puzzle, joint: Point) -> Point {
   if puzzle.layers.is_empty() { return joint }
   shell = shell_of(puzzle, 0)
-  corner = in_tank(puzzle, Point(shell.mouth - 22.0, -shell.radius - 12.0))
+  corner = in_tank(puzzle, Point(shell.mouth - 16.0, -shell.radius - 6.0)) - Point(cushion, cushion)
   overlap = joint - corner
   if overlap.x <= 0.0 or overlap.y <= 0.0 { return joint }
-  if overlap.x < overlap.y { Point(corner.x, joint.y) } else { Point(joint.x, corner.y) }
+
+  squashed = cushion * (min(overlap.x, overlap.y) / cushion).tanh()
+  if overlap.x < overlap.y {
+    Point(corner.x + squashed, joint.y)
+  } else {
+    Point(joint.x, corner.y + squashed)
+  }
 }
 
 // The arms fan out from the left, through straight down, to the right.

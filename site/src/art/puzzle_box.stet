@@ -5,7 +5,8 @@ import ./hardware
 import ./layout
 import ./point { Point }
 
-pub view PuzzleBox(scene: Scene) {
+// Clips and flaps spring back once the puzzle is no longer in hand.
+pub view PuzzleBox(scene: Scene, is_in_hand: Bool) {
   live puzzle = scene.puzzle
   live origin = layout.in_tank(@puzzle, Point {})
 
@@ -14,13 +15,16 @@ pub view PuzzleBox(scene: Scene) {
       <hardware.Vessel
         vessel={layer.vessel}
         shell={layout.shell_of(@puzzle, depth)}
-        is_undone={scene.is_open(depth)}
+        is_undone={scene.is_open(depth) and (is_in_hand or not layer.vessel.springs_back)}
       />
       for slot in [Slot.upper, Slot.lower] {
         latch = layer.piece(slot) else continue
         part = Part { layer: depth, slot }
         <g transform="translate({layout.part_spot(@puzzle, part).pair()})">
-          <hardware.Latch latch={latch} is_undone={scene.undone.has(part)}/>
+          <hardware.Latch
+            latch={latch}
+            is_undone={scene.undone.has(part) and (is_in_hand or not latch.springs_back)}
+          />
         </g>
       }
     }

@@ -46,7 +46,7 @@ pub view Tank(scene: Scene, activity: Activity, label: Str) {
     on.pointerleave={@finger = none}
   >
     <Seabed/>
-    <PuzzleBox scene={scene}/>
+    <PuzzleBox scene={scene} is_in_hand={activity is :working(_)}/>
     <Octopus pose={@pose} activity={activity} gaze={@gaze}/>
     if scene.arm_holding(:key) is some(arm) {
       <g transform="translate({@pose.tip(arm).pair()}) scale(1.3)"><hardware.Key/></g>

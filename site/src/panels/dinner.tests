@@ -77,3 +77,13 @@ test "a reload in the middle of dinner plays the same dinner again" {
   tab.click("Skip to the end")
   expect tab.is_visible("Spirits 60") and tab.is_visible("Day 1 of 12")
 }
+
+test "a flap springs back once the octopus lets go" {
+  tab = set_sail()
+  build(tab, ["flap tube"])
+  tab.click("Lower it into the tank")
+  while tab.count(css(".caught")) == 0 { tab.click("One step") }
+  expect tab.count(css(".tank .undone")) == 1
+  tab.click("One step")
+  expect tab.count(css(".tank .undone")) == 0
+}
