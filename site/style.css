@@ -28,6 +28,7 @@ main {
   border-radius: 1rem;
   background: #faf3e3;
   color: #2b2620;
+  outline: none;
 }
 
 .panel :is(h2, h3, p) { margin: 0; }

@@ -22,7 +22,7 @@ view Page() {
     <Masthead on.restart={start_over()}/>
     <main>
       <Stage/>
-      <section class="panel light">
+      <section class="panel light" tabindex="-1">
         match (game.now.phase, game.today) {
           (:dinner, some(day)) => <Dinner day={day}/>
           (:morning, _) => <Morning/>

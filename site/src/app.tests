@@ -87,3 +87,29 @@ test "the game goes on when nothing can be saved" {
   live_a_day(tab)
   expect tab.is_visible("Day 2 of 12") and tab.count(css(".layer")) == 3
 }
+
+test "a double click serves one dinner, and skips nothing" {
+  tab = set_sail()
+  tab.double_click("Lower it into the tank")
+  expect tab.is_visible("Inkling gets to work") and tab.count(css(".steps li")) == 1
+  tab.click("Skip to the end")
+  tab.double_click("Turn out the lights")
+  expect tab.is_visible("Follow the marks") and tab.is_visible("Spirits 60")
+}
+
+test "a whole day fits a phone" {
+  set_time_limit(120s)
+  tab = set_sail()
+  tab.resize(360, 700)
+  tab.click("Wrap it in a screw jar")
+  fasten(tab, "Upper", 1, "Padlock")
+  for button in ["Log", "Lower it into the tank", "Skip to the end", "Turn out the lights"] {
+    tab.click(button)
+    expect not tab.overflows_horizontally(css("html"))
+  }
+}
+
+test "clicking about at random breaks nothing" {
+  set_time_limit(120s)
+  set_sail(dinners: ["box flask", "jar+clip"]).run_random_steps(60)
+}

@@ -55,6 +55,9 @@ pub fn give(order: Order) {
   if not trial.obey(order) { return }
   @save.change(it => it.orders.push(order))
   rewind()
+
+  // On a small screen, the button may have been a long way below the picture.
+  if order is not :fit(_, _) { Window.scroll_into_view("stage") }
 }
 
 pub fn start_over() {

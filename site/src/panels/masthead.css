@@ -7,3 +7,7 @@ h1 { margin: 0 auto 0 0; color: #ffe9cf; font-size: 1.7rem; }
 .level { width: 7.5rem; height: 0.7rem; border-radius: 1rem; background: #28485a; overflow: hidden; }
 .level div { height: 100%; background: #f58a5e; transition: width 1s; }
 button { background-color: #1b3d51; }
+
+@media (max-width: 40rem) {
+  h1 { font-size: 1.35rem; }
+}
