@@ -74,9 +74,15 @@ pub fn Scene.is_workable(self, part: Part) -> Bool {
 
 // The pieces that an arm could get to work on now.
 pub fn Scene.workable_parts(self) -> List<Part> {
+  claim every part: Part { result.has(part) == @is_workable(part) }
+
   var parts = List<Part>()
   for layer in 0..@puzzle.layers.size {
-    for slot in Slot.all { parts.push(Part { layer, slot }) }
+    invariant every part: Part { parts.has(part) == (0 <= part.layer < layer) }
+
+    parts.push(Part { layer, slot: :upper })
+    parts.push(Part { layer, slot: :lower })
+    parts.push(Part { layer, slot: :cover })
   }
 
   parts.filter(part => @is_workable(part))
