@@ -26,6 +26,10 @@ pub fn puzzle_name(puzzle: Puzzle) -> Text {
 }
 
 fn layer_name(layer: Layer) -> Text {
+  if layer.upper is some(latch) and layer.lower == latch {
+    return "a {layer.vessel.label} with two {latch.label}s"
+  }
+
   latches = layer.pieces().filter(piece => not piece.is_vessel).map(latch => "a {latch.label}")
   "a {layer.vessel.label}" + (if latches.is_empty() { "" } else { " with {listed(latches)}" })
 }
@@ -93,3 +97,6 @@ pub fn verdict(day: Day) -> Str {
 }
 
 expect listed(["a"]) == "a" and listed(["a", "b", "c"]) == "a, b and c"
+
+expect layer_name(Layer { vessel: :jar, upper: :hook, lower: :hook })
+  == "a screw jar with two hooks"

@@ -118,8 +118,9 @@ fn route_to(puzzle: Puzzle, grip: Grip, arm: Arm) -> List<Point> {
 }
 
 fn reaching(root: Point, route: [Point], arm: Int, seconds: F64) -> List<Point> {
-  shoulder = root + direction(fan_angle(arm)) * 52.0
-  ripple = Point(0, 20.0 * (seconds * 1.8 + F64(arm) * 1.7).sin() + 60.0 - F64(arm) * 18.0)
+  // The fan is narrower for a reach, or the arms on the far side would have to double back.
+  shoulder = root + direction(fan_angle(arm) * 0.7) * 52.0
+  ripple = Point(0, 20.0 * (seconds * 1.8 + F64(arm) * 1.7).sin() + 52.0 - F64(arm) * 13.0)
   var line: List<Point> = [root, shoulder, shoulder.toward(route[0], 0.55) + ripple]
   line.extend(route[..route.size - 1])
 

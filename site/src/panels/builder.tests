@@ -20,7 +20,7 @@ test "the tank shows the pieces that are chosen" {
   expect tab.count(css(".tank .is-jar, .tank .is-tube, .tank .is-knot")) == 3
   expect tab.texts(css(".tally b")) == ["+9", "+3", "+1", "13 fun"]
   expect tab.is_visible("A record 3 arms at once")
-  expect tab.is_visible("That’s a lot to learn at once. It gives up after 7 dead ends.")
+  expect tab.is_visible("That’s a lot to learn at once. It gives up after 7 wrong guesses.")
   fasten(tab, "Lower", 2, "No latch")
   expect tab.count(css(".tank .piece")) == 2
 }

@@ -28,7 +28,7 @@ pub view Dinner(day: Day) {
     </div>
     <Arms scene={beat.scene} active={beat.step.arm}/>
     <p class="patience">
-      "Dead ends: {dead_ends(so_far)} of the {game.told.patience()} that it will put up with"
+      "Wrong guesses: {dead_ends(so_far)} of the {game.told.patience()} that it will put up with"
     </p>
     <Steps beats={so_far}/>
   } else {

@@ -7,7 +7,7 @@ test "a dinner plays by itself, and the gauges wait for its end" {
   tab = set_sail()
   tab.click("Lower it into the tank")
   expect tab.texts(css(".thought")) == ["No plan. Try pulling?"]
-  expect tab.is_visible("Dead ends: 1 of the 7 that it will put up with")
+  expect tab.is_visible("Wrong guesses: 1 of the 7 that it will put up with")
   expect tab.is_visible("Spirits 50") and tab.count(css(".tank .undone")) == 0
   wait(6s)
   expect tab.texts(css(".steps span")) == [

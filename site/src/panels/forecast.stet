@@ -25,7 +25,7 @@ pub view Forecast(puzzle: Puzzle) {
     }
     if @fresh.moves.size > 1 {
       <p class="caution">
-        "That’s a lot to learn at once. It gives up after {game.now.patience()} dead ends."
+        "That’s a lot to learn at once. It gives up after {game.now.patience()} wrong guesses."
       </p>
     }
     <Risks moves={@fresh.moves}/>

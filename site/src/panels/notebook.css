@@ -1,6 +1,6 @@
-.notebook { min-width: 0; min-height: 16rem; --background: #0f2b3b; --border: #28485a; }
+.notebook { min-width: 0; min-height: 16rem; --border: #28485a; }
 .notebook :global([role="tabpanel"]) { padding-top: 0.8rem; }
-.notebook :global(td) { white-space: normal; }
+.notebook :global(:is(td, th)) { background: #0f2b3b; white-space: normal; }
 p { margin: 0 0 0.7rem; color: #a9c0cc; }
 ul { display: grid; grid-template-columns: repeat(4, minmax(0, 1fr)); gap: 0.5rem; margin: 0; padding: 0; }
 small { color: #a9c0cc; }
