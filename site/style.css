@@ -8,7 +8,14 @@ html, body { background: #0a1d29; }
 h2 { margin: 0; font-family: var(--font-heading); font-size: 1.1rem; }
 svg { stroke-linecap: round; stroke-linejoin: round; }
 
-.page { display: grid; gap: 0.9rem; max-width: 86rem; margin: auto; padding: 0.9rem 1.25rem 3rem; background: none; }
+.page {
+  display: grid;
+  gap: 0.9rem;
+  max-width: 86rem;
+  margin: auto;
+  padding: 0.9rem 1.25rem 3rem;
+  background: none;
+}
 
 main {
   display: grid;
@@ -34,11 +41,26 @@ main {
 .panel :is(h2, h3, p) { margin: 0; }
 .panel h2 { font-size: 1.35rem; }
 
-.tile { display: grid; align-content: start; gap: 0.5rem; margin: 0; padding: 0.6rem 0.75rem; border-radius: 0.75rem; background: #0f2b3b; }
+.tile {
+  display: grid;
+  align-content: start;
+  gap: 0.5rem;
+  margin: 0;
+  padding: 0.6rem 0.75rem;
+  border-radius: 0.75rem;
+  background: #0f2b3b;
+}
 .tile h3 { margin: 0; font-size: 0.9rem; }
 
 /* The button that moves the day along stays in sight, however long its panel is. */
-.onward { position: sticky; bottom: 0.6rem; min-height: 2.9rem; margin-top: auto; font-size: 1rem; }
+.onward {
+  position: sticky;
+  bottom: 0.6rem;
+  min-height: 2.9rem;
+  margin-top: auto;
+  box-shadow: 0 0.25rem 0 0.5rem #faf3e3;
+  font-size: 1rem;
+}
 
 .mood-delighted { --mood: #ff7d8c; }
 .mood-amused { --mood: #fba24f; }

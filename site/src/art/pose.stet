@@ -10,7 +10,7 @@ const joints = 30
 const floor_level = 572.0
 
 // An idle arm begins to give way at this distance from the puzzle.
-const cushion = 70.0
+const cushion = 100.0
 
 pub type Activity = waiting | working(Step) | feeling(Mood)
 
@@ -159,20 +159,12 @@ fn drifting(root: Point, arm: Int, seconds: F64, activity: Activity) -> List<Poi
   line
 }
 
-// An idle arm slides along the outside of the puzzle, or it would seem to have found a way in.
+// An idle arm stops short of the puzzle's mouth, or it would seem to have found a way in.
 fn kept_outside(puzzle: Puzzle, joint: Point) -> Point {
   if puzzle.layers.is_empty() { return joint }
-  shell = shell_of(puzzle, 0)
-  corner = in_tank(puzzle, Point(shell.mouth - 16.0, -shell.radius - 6.0)) - Point(cushion, cushion)
-  overlap = joint - corner
-  if overlap.x <= 0.0 or overlap.y <= 0.0 { return joint }
-
-  squashed = cushion * (min(overlap.x, overlap.y) / cushion).tanh()
-  if overlap.x < overlap.y {
-    Point(corner.x + squashed, joint.y)
-  } else {
-    Point(joint.x, corner.y + squashed)
-  }
+  edge = in_tank(puzzle, Point(shell_of(puzzle, 0).mouth - 12.0, 0)).x - cushion
+  if joint.x <= edge { return joint }
+  Point(edge + cushion * ((joint.x - edge) / cushion).tanh(), joint.y)
 }
 
 // The arms fan out from the left, through straight down, to the right.

@@ -1,4 +1,9 @@
-.shelf { display: grid; grid-template-columns: repeat(4, 1fr); gap: 0.375rem; --badge-size: 2.4rem; }
+.shelf {
+  display: grid;
+  grid-template-columns: repeat(4, 1fr);
+  gap: 0.375rem;
+  --badge-size: 2.4rem;
+}
 
 .shelf button {
   flex-direction: column;

@@ -10,10 +10,8 @@ import ../rules/pieces { Piece, latches, vessels }
 import ../rules/puzzle { Slot }
 import ../words { capitalized }
 import ./forecast { Forecast }
-import ./help { Welcome }
 
 pub view Builder() {
-  if game.now.days.is_empty() { <Welcome/> }
   <h2>"Build today’s dinner"</h2>
   <p class="muted">
     if bench.work.is_full() {

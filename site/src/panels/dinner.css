@@ -2,13 +2,30 @@ ol { margin: 0; padding: 0; list-style: none; }
 li { margin: 0; }
 
 .arms { display: grid; grid-template-columns: repeat(8, 1fr); gap: 0.15rem; }
-.arms li { display: grid; justify-items: center; padding-top: 0.3rem; border-radius: 0.6rem; font-size: 0.75rem; }
+.arms li {
+  display: grid;
+  justify-items: center;
+  padding-top: 0.3rem;
+  border-radius: 0.6rem;
+  font-size: 0.75rem;
+}
 .arms .active { background: #fbcfb4; font-weight: 700; }
 .free { width: 2rem; height: 2rem; border: 1.5px dashed #b3a482; border-radius: 22%; }
 .patience { font-size: 0.85rem; }
 
-.steps { flex: 1 1 auto; height: 12rem; overflow-y: auto; border-top: 1px solid #cdbf9f; font-size: 0.85rem; }
-.steps li { display: grid; grid-template-columns: 2.9rem 1fr; align-items: baseline; padding: 0.25rem 0.3rem; }
+.steps {
+  flex: 1 1 auto;
+  height: 12rem;
+  overflow-y: auto;
+  border-top: 1px solid #cdbf9f;
+  font-size: 0.85rem;
+}
+.steps li {
+  display: grid;
+  grid-template-columns: 2.9rem 1fr;
+  align-items: baseline;
+  padding: 0.25rem 0.3rem;
+}
 .steps small { font-size: 0.65rem; letter-spacing: 0.04em; text-transform: uppercase; }
 .steps .dead_end { color: #6f6553; }
 .steps .discovery { border-radius: 0.4rem; background: #ffe08a; font-weight: 700; }

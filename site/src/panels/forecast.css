@@ -1,8 +1,20 @@
 .forecast { display: grid; gap: 0.4rem; }
 .tally { margin: 0; padding: 0; font-size: 0.85rem; }
-.tally li { display: flex; justify-content: space-between; gap: 1rem; margin: 0; padding: 0.15rem 0; }
+.tally li {
+  display: flex;
+  justify-content: space-between;
+  gap: 1rem;
+  margin: 0;
+  padding: 0.15rem 0;
+}
 .tally b { white-space: nowrap; }
-.tally .total { margin-top: 0.2rem; padding-top: 0.35rem; border-top: 1px solid #cdbf9f; font-size: 1rem; font-weight: 700; }
+.tally .total {
+  margin-top: 0.2rem;
+  padding-top: 0.35rem;
+  border-top: 1px solid #cdbf9f;
+  font-size: 1rem;
+  font-weight: 700;
+}
 .total small { display: block; font-size: 0.75rem; font-weight: 400; }
 
 .caution {

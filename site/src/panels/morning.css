@@ -12,10 +12,23 @@
   font-weight: 700;
 }
 
-button.number-tag { width: 2.2rem; height: 2.2rem; border: 2px solid #fff; background: #c8492b; font-size: 1.2rem; }
+button.number-tag {
+  width: 2.2rem;
+  height: 2.2rem;
+  border: 2px solid #fff;
+  background: #c8492b;
+  font-size: 1.2rem;
+}
 
 .clues { display: grid; gap: 0.5rem; margin: 0; padding: 0; list-style: none; }
-.clues li { display: grid; gap: 0.25rem; margin: 0; padding: 0.55rem 0.7rem; border-radius: 0.6rem; background: #fffdf6; }
+.clues li {
+  display: grid;
+  gap: 0.25rem;
+  margin: 0;
+  padding: 0.55rem 0.7rem;
+  border-radius: 0.6rem;
+  background: #fffdf6;
+}
 .clues header { display: flex; align-items: center; gap: 0.3rem; --badge-size: 1.6rem; }
 .clues h3 { flex: 1; padding-left: 0.2rem; font-size: 0.95rem; }
 .lesson { color: #a3321a; font-weight: 700; }

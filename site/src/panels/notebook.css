@@ -2,7 +2,13 @@
 .notebook :global([role="tabpanel"]) { padding-top: 0.8rem; }
 .notebook :global(:is(td, th)) { background: #0f2b3b; white-space: normal; }
 p { margin: 0 0 0.7rem; color: #a9c0cc; }
-ul { display: grid; grid-template-columns: repeat(4, minmax(0, 1fr)); gap: 0.5rem; margin: 0; padding: 0; }
+ul {
+  display: grid;
+  grid-template-columns: repeat(4, minmax(0, 1fr));
+  gap: 0.5rem;
+  margin: 0;
+  padding: 0;
+}
 small { color: #a9c0cc; }
 
 .move { grid-template-columns: auto 1fr; gap: 0 0.7rem; --badge-size: 2.6rem; }
@@ -10,7 +16,12 @@ small { color: #a9c0cc; }
 .done { box-shadow: inset 0 0 0 1.5px #f58a5e; }
 .done small { color: #ffb499; }
 
-.partners { display: grid; grid-template-columns: repeat(5, minmax(0, 2.6rem)); gap: 0.3rem; --badge-size: 100%; }
+.partners {
+  display: grid;
+  grid-template-columns: repeat(5, minmax(0, 2.6rem));
+  gap: 0.3rem;
+  --badge-size: 100%;
+}
 .stamp { display: grid; aspect-ratio: 1; }
 .seen { opacity: 0.22; filter: grayscale(1); }
 

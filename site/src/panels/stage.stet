@@ -7,6 +7,7 @@ import ../game
 import ../rules/scene { Scene }
 import ../words
 import ./dinner { Thought }
+import ./help { Welcome }
 import ./morning { WetMarks }
 
 pub view Stage() {
@@ -35,6 +36,7 @@ view Daytime() {
     label="Inkling’s tank, with {words.puzzle_name(@shown.0.puzzle)}"
   />
   if game.beat is some(beat) { <Thought beat={beat}/> }
+  if game.now.days.is_empty() { <Welcome/> }
 }
 
 fn in_the_tank() -> (Scene, Activity) {
