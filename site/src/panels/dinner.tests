@@ -87,3 +87,17 @@ test "a flap springs back once the octopus lets go" {
   tab.click("One step")
   expect tab.count(css(".tank .undone")) == 0
 }
+
+test "the key is drawn in an arm once it's taken, and the padlock opens a step later" {
+  tab = set_sail(dinners: ["box flask"])
+  fasten(tab, "Upper", 1, "Padlock")
+  tab.click("Lower it into the tank")
+  expect tab.is_visible("Wrong guesses: 1 of the 8 that it will put up with")
+  expect tab.attribute(css(".level div"), "style")?.contains("60%") == true
+  expect tab.count(css(".puzzle .key")) == 1
+  while not tab.has_text(css(".steps"), "picks up the key") { tab.click("One step") }
+  expect tab.count(css(".puzzle .key")) == 0 and tab.count(css(".tank .key")) == 1
+  expect tab.count(css(".tank .undone")) == 0
+  tab.click("One step")
+  expect tab.count(css(".tank .is-padlock.undone")) == 1
+}
