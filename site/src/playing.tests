@@ -7,7 +7,7 @@ import ./rules/voyage { Order }
 
 // Opens the page on a known voyage, since the seed decides the ship's latches and the hunches.
 // Each of `dinners` is a day gone by, with its layers from the outside in, as in "box+hook flask".
-pub fn set_sail(dinners: [Str] = []) -> BrowserTab {
+pub fn set_sail(dinners: [Str] = [], seed: Int = 1) -> BrowserTab {
   var orders = List<Order>()
   for dinner in dinners {
     orders.extend([
@@ -19,7 +19,7 @@ pub fn set_sail(dinners: [Str] = []) -> BrowserTab {
 
   tab = open_tab("/")
   tab.set_frame_rate(2)
-  tab.store(:local, "voyage", "\{\"seed\": 1, \"orders\": {json.encode(orders)}}")
+  tab.store(:local, "voyage", "\{\"seed\": {seed}, \"orders\": {json.encode(orders)}}")
   tab
 }
 

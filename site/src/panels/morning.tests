@@ -1,4 +1,4 @@
-import test_tabs { css }
+import test_tabs { BrowserTab, css }
 import ../playing { build, follow_the_marks, live_a_day, serve_and_sleep, set_sail }
 
 with test_tabs
@@ -39,4 +39,39 @@ test "a delighted octopus makes one guess at a lid that it doesn't know" {
   expect tab.texts(css(".clues p"))
     == ["The tank lid is covered in sucker marks, but it held. Inkling has ruled out pulling."]
   expect tab.count(css(".fixture.open")) == 0
+}
+
+// It's day 2, and the tank lid, which was opened last night, now has a spare hook.
+fn sail_with_a_hooked_lid() -> BrowserTab {
+  tab = set_sail(dinners: ["box flask"], seed: 7)
+  tab.click("Add a latch to the tank lid")
+  tab.click("Fit a hook")
+  tab
+}
+
+test "the marks go no farther when a spare latch took the whole night" {
+  tab = sail_with_a_hooked_lid()
+  serve_and_sleep(tab)
+  follow_the_marks(tab)
+  expect tab.texts(css(".clues h3")) == ["Tank lid"] and tab.is_visible("The trail ends here.")
+  expect tab.texts(css(".clues p"))
+    == ["Opened again, spare latch and all. The marks go no farther.", "It taught itself to lift."]
+}
+
+test "the marks lead on past a spare latch, even before the next place is inspected" {
+  tab = sail_with_a_hooked_lid()
+  build(tab, ["sliding box", "sliding box", "plugged flask"])
+  serve_and_sleep(tab)
+  follow_the_marks(tab)
+  expect tab.has_text(css(".clues"), "The hook is covered in sucker marks, but it held.")
+  tab.click("Start day 3")
+
+  build(tab, ["plugged flask", "sliding box"])
+  serve_and_sleep(tab)
+  tab.click("Inspect the tank lid")
+  at_the_lid = tab.texts(css(".clues p"))
+  expect at_the_lid == ["Opened again. The marks lead on.", "It taught itself to lift."]
+  follow_the_marks(tab)
+  expect tab.texts(css(".clues h3")) == ["Tank lid", "Ink bottle"]
+  expect tab.texts(css(".clues p"))[..2] == at_the_lid
 }
