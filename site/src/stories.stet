@@ -18,7 +18,12 @@ table first_time(place: Place) -> Str {
   :flag_locker => "The ship has been signaling “I require a tug” since three in the morning."
 }
 
-pub fn clue(visit: Visit) -> Text {
+// `night` has all of the night's visits, including those that the keeper hasn't yet inspected.
+pub fn clue(night: [Visit], index: Size) -> Text {
+  // The keeper is never sent after marks that aren't there.
+  claim if result.ends_with("The marks lead on.") { night.get(index + 1) is not none }
+
+  visit = night[index]
   if not visit.attempt.is_solved { return setback(visit) }
   if visit.is_first_time { first_time(visit.place) } else { "Opened again. The marks lead on." }
 }

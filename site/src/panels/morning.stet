@@ -37,11 +37,13 @@ pub view WetMarks(visits: [Visit]) {
   <div class="nightfall" aria-hidden="true">"That night…"</div>
 }
 
-pub view Morning() {
+pub view Morning(visits: [Visit]) {
   <h2>"The next morning"</h2>
   <p class="muted">"There are wet marks on the glass. Where did Inkling go?"</p>
   <ol class="clues" aria-live="polite">
-    for index, visit in game.inspected key index { <Clue number={index + 1} visit={visit}/> }
+    for index, visit in game.inspected key index {
+      <Clue number={index + 1} visit={visit} text={stories.clue(visits, index)}/>
+    }
   </ol>
   if game.is_telling {
     <button class="follow" autofocus on.click={game.advance()}>"Follow the marks"</button>
@@ -57,14 +59,14 @@ pub view Morning() {
   }
 }
 
-view Clue(number: Int, visit: Visit) {
+view Clue(number: Int, visit: Visit, text: Str) {
   <li>
     <header>
       <span class="number-tag" aria-hidden="true">"{number}"</span>
       <h3>{capitalized(visit.place.label)}</h3>
       for index, piece in visit.attempt.puzzle.pieces() key index { <Badge piece={piece}/> }
     </header>
-    <p>{stories.clue(visit)}</p>
+    <p>{text}</p>
     if stories.lesson(visit.attempt) is some(lesson) { <p class="lesson">{lesson}</p> }
   </li>
 }

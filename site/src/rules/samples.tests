@@ -1,6 +1,6 @@
 // Puzzles for tests to share.
 import random
-import ./pieces { Latch, latches, vessels }
+import ./pieces { Latch, Move, latches, vessels }
 import ./puzzle { Layer, Puzzle, max_layers }
 
 // Clips are drawn more often than the other latches, so that many puzzles come near eight arms.
@@ -22,4 +22,23 @@ pub fn random_puzzle(edit rng: random.Rng) -> Puzzle {
 
   key_depth = if rng.chance(0.5) { 0 } else { rng.between(0, layers.size) }
   Puzzle { layers, key_depth }
+}
+
+// A dinner such as a careful keeper builds, from the known moves and at most one other. Most
+// puzzles from `random_puzzle` end in a sulk, so a voyage on those alone is over in a few days.
+pub fn gentle_puzzle(known: [Move], edit rng: random.Rng) -> Puzzle {
+  moves = known + [Move.all[rng.below(Move.all.size)]]
+  usable_vessels = vessels.filter(vessel => moves.has(vessel.move))
+  var usable_latches: List<Latch?> = [none]
+  for latch in latches {
+    if moves.has(latch.move) { usable_latches.push(latch) }
+  }
+
+  layers = List.filled_by(rng.between(1, max_layers), _ => Layer {
+    vessel: usable_vessels[rng.below(usable_vessels.size)],
+    upper: usable_latches[rng.below(usable_latches.size)],
+    lower: usable_latches[rng.below(usable_latches.size)],
+  })
+
+  Puzzle { layers }
 }
