@@ -21,20 +21,28 @@ table first_time(place: Place) -> Str {
 // `night` has all of the night's visits, including those that the keeper hasn't yet inspected.
 pub fn clue(night: [Visit], index: Size) -> Text {
   // The keeper is never sent after marks that aren't there.
-  claim if result.ends_with("The marks lead on.") { night.get(index + 1) is not none }
+  claim if result.ends_with("lead on.") { night.get(index + 1) is not none }
 
   visit = night[index]
   if not visit.attempt.is_solved { return setback(visit) }
-  if visit.is_first_time { first_time(visit.place) } else { "Opened again. The marks lead on." }
+  if visit.is_first_time { return first_time(visit.place) }
+  if index < night.size - 1 { return "Opened again. The marks lead on." }
+
+  // An old place takes no energy unless it has a new latch, so only a spare can end the night here.
+  "Opened again, spare latch and all. The marks go no farther."
 }
 
 // An attempt that fails at night always ends on a dead end, at the piece that stopped it.
 fn setback(visit: Visit) -> Text {
+  claim not result.ends_with("lead on.")
+
   some(:work(part, _)) =
     visit.attempt.beats.last()?.step.act else panic("it gave up without trying")
   piece = visit.attempt.puzzle.piece(part) else panic("no such piece")
   var tried = List<Text>()
   for beat in visit.attempt.beats {
+    invariant every gerund in tried { gerund.ends_with("ing") }
+
     if beat.step.act is :work(other, move) and other == part { tried.push(move.gerund) }
   }
 
