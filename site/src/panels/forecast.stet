@@ -4,33 +4,41 @@ import ../rules/novelty { Novelty, Pairing, amused_from, delighted_from, points_
 import ../rules/pieces { Move }
 import ../rules/puzzle { Puzzle }
 import ../rules/ship { gates }
+import ../rules/voyage { Warning }
 import ../words { capitalized, listed, pairing_name }
 
 pub view Forecast(puzzle: Puzzle) {
   live fresh = game.now.novelty(puzzle)
+  live warnings = game.now.warnings(puzzle)
 
   <div class="forecast" aria-live="polite">
-    match puzzle.flaw() {
-      some(:key_locked_in) => <p class="caution">
-        "The key is behind a padlock. Inkling can’t solve this, and will sulk."
-      </p>
-      some(:too_few_arms) => <p class="caution">
-        "This takes {puzzle.arms_needed()} arms at once. Inkling has eight, and will sulk."
-      </p>
-      none => <Tally
+    if puzzle.flaw() is none {
+      <Tally
         fresh={@fresh}
         arms={puzzle.arms_needed()}
         title="If it gets in: {@fresh.mood(true).name}"
       />
     }
-    if @fresh.moves.size > 1 {
-      <p class="caution">
-        "That’s a lot to learn at once. It gives up after {game.now.patience()} wrong guesses."
-      </p>
-    }
+    for index, warning in @warnings key index { <Caution warning={warning} puzzle={puzzle}/> }
     <Risks moves={@fresh.moves}/>
     if @fresh.points() < amused_from { <Ideas counted={@fresh.pairings}/> }
   </div>
+}
+
+view Caution(warning: Warning, puzzle: Puzzle) {
+  live limit = "It gives up after {game.now.patience()} wrong guesses."
+
+  <p class="caution">
+    match warning {
+      :flaw(
+        :key_locked_in
+      ) => "The key is behind a padlock. Inkling can’t solve this, and will sulk."
+      :flaw(
+        :too_few_arms
+      ) => "This takes {puzzle.arms_needed()} arms at once. Inkling has eight, and will sulk."
+      :lot_to_learn => "That’s a lot to learn at once. {@limit}"
+    }
+  </p>
 }
 
 view Ideas(counted: List<Pairing>) {

@@ -5,7 +5,7 @@ import ./mind { Mind }
 import ./night { Visit, finds, roam }
 import ./novelty { Memory, Mood, Novelty }
 import ./pieces { Latch }
-import ./puzzle { Puzzle }
+import ./puzzle { Flaw, Puzzle }
 import ./ship { Place, Ship }
 
 pub const days_to_port = 12
@@ -18,6 +18,9 @@ pub Order is Json
 
 pub type Ending = in_port | escaped | released
 pub type Phase = building | dinner | morning | over(Ending)
+
+// A reason why the octopus won't, or might not, get into a dinner.
+pub type Warning = flaw(Flaw) | lot_to_learn
 
 pub data Day { dinner: Attempt, novelty: Novelty, mood: Mood, visits: List<Visit> = [] }
 
@@ -67,6 +70,9 @@ pub fn Voyage.can_fit(self, place: Place) -> Bool {
 fn Voyage.serve(edit self, puzzle: Puzzle) {
   proved require @phase == :building
 
+  // No dinner ends in a sulk that the keeper wasn't warned of.
+  claim if @days.last()?.mood == :sulking { not old @warnings(puzzle).is_empty() }
+
   novelty = @novelty(puzzle)
   patience = @patience()
   dinner = tackle(puzzle, edit @mind, patience)
@@ -87,6 +93,13 @@ fn Voyage.pass_night(edit self) {
 }
 
 pub fn Voyage.novelty(self, puzzle: Puzzle) -> Novelty { @memory.novelty(puzzle, @mind.known) }
+
+pub fn Voyage.warnings(self, puzzle: Puzzle) -> List<Warning> {
+  var warnings = List<Warning>()
+  if puzzle.flaw() is some(flaw) { warnings.push(:flaw(flaw)) }
+  if @novelty(puzzle).moves.size > 1 { warnings.push(:lot_to_learn) }
+  warnings
+}
 
 // How many dead ends it will put up with at dinner.
 pub fn Voyage.patience(self) -> Int { 5 + @spirits / 20 }
