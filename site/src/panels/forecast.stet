@@ -19,26 +19,23 @@ pub view Forecast(puzzle: Puzzle) {
         title="If it gets in: {@fresh.mood(true).name}"
       />
     }
-    for index, warning in @warnings key index { <Caution warning={warning} puzzle={puzzle}/> }
+    for index, warning in @warnings key index {
+      <p class="caution">{wording(warning, puzzle)}</p>
+    }
     <Risks moves={@fresh.moves}/>
     if @fresh.points() < amused_from { <Ideas counted={@fresh.pairings}/> }
   </div>
 }
 
-view Caution(warning: Warning, puzzle: Puzzle) {
-  live limit = "It gives up after {game.now.patience()} wrong guesses."
-
-  <p class="caution">
-    match warning {
-      :flaw(
-        :key_locked_in
-      ) => "The key is behind a padlock. Inkling can’t solve this, and will sulk."
-      :flaw(
-        :too_few_arms
-      ) => "This takes {puzzle.arms_needed()} arms at once. Inkling has eight, and will sulk."
-      :lot_to_learn => "That’s a lot to learn at once. {@limit}"
-    }
-  </p>
+fn wording(warning: Warning, puzzle: Puzzle) -> Text {
+  limit = "It gives up after {game.now.patience()} wrong guesses."
+  match warning {
+    :flaw(:key_locked_in) => "The key is behind a padlock. Inkling can’t solve this, and will sulk."
+    :flaw(:too_few_arms) =>
+      "This takes {puzzle.arms_needed()} arms at once. Inkling has eight, and will sulk."
+    :lot_to_learn => "That’s a lot to learn at once. {limit}"
+    :too_hard_today => "That’s too hard for Inkling today. {limit}"
+  }
 }
 
 view Ideas(counted: List<Pairing>) {

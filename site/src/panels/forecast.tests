@@ -24,7 +24,7 @@ test "the keeper is warned of one new move that's too hard, and can still serve 
   tab = consider("plugged flask", "Padlock")
   expect tab.has_text(css(".total"), "If it gets in: delighted") and tab.is_visible("5 fun")
   expect warnings(tab) == ["That’s too hard for Inkling today. It gives up after 7 wrong guesses."]
-  expect tab.has_text(css(".repertoire li", text: "padlock"), "Never tried")
+  expect tab.has_text(css(".repertoire li", showing: "padlock"), "Never tried")
   expect_dinner(tab, "sulking", 32)
   expect tab.count(css(".steps .dead_end")) == 7
 }
@@ -62,4 +62,14 @@ test "a key that's locked in can come with a lot to learn, but isn't called too 
   tab.click("Wrap it in a sliding box")
   expect warnings(tab)
     == [locked_in, "That’s a lot to learn at once. It gives up after 7 wrong guesses."]
+}
+
+test "the warning follows the workbench, and looking at it teaches Inkling nothing" {
+  tab = set_sail(seed: 7)
+  build(tab, ["plugged flask"])
+  for latch in ["Padlock", "Hook", "Padlock", "No latch"] {
+    fasten(tab, "Upper", 1, latch)
+    expect warnings(tab).size == (if latch == "Padlock" { 1 } else { 0 })
+    expect tab.texts(css(".repertoire small")).count(text => text == "Never tried") == 7
+  }
 }

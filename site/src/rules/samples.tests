@@ -40,5 +40,5 @@ pub fn gentle_puzzle(known: [Move], edit rng: random.Rng) -> Puzzle {
     lower: usable_latches[rng.below(usable_latches.size)],
   })
 
-  Puzzle { layers }
+  Puzzle { layers, key_depth: if rng.chance(0.75) { 0 } else { rng.between(0, layers.size) } }
 }

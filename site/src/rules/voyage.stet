@@ -20,7 +20,7 @@ pub type Ending = in_port | escaped | released
 pub type Phase = building | dinner | morning | over(Ending)
 
 // A reason why the octopus won't, or might not, get into a dinner.
-pub type Warning = flaw(Flaw) | lot_to_learn
+pub type Warning = flaw(Flaw) | lot_to_learn | too_hard_today
 
 pub data Day { dinner: Attempt, novelty: Novelty, mood: Mood, visits: List<Visit> = [] }
 
@@ -73,6 +73,12 @@ fn Voyage.serve(edit self, puzzle: Puzzle) {
   // No dinner ends in a sulk that the keeper wasn't warned of.
   claim if @days.last()?.mood == :sulking { not old @warnings(puzzle).is_empty() }
 
+  // "Too hard today" is never a false alarm, and is kept for the sulks that have no other warning.
+  claim old @warnings(puzzle).has(:too_hard_today)
+    == (@days.last()?.mood == :sulking
+      and puzzle.flaw() is none
+      and old @novelty(puzzle).moves.size <= 1)
+
   novelty = @novelty(puzzle)
   patience = @patience()
   dinner = tackle(puzzle, edit @mind, patience)
@@ -98,7 +104,14 @@ pub fn Voyage.warnings(self, puzzle: Puzzle) -> List<Warning> {
   var warnings = List<Warning>()
   if puzzle.flaw() is some(flaw) { warnings.push(:flaw(flaw)) }
   if @novelty(puzzle).moves.size > 1 { warnings.push(:lot_to_learn) }
+  if warnings.is_empty() and not @would_get_in(puzzle) { warnings.push(:too_hard_today) }
   warnings
+}
+
+// Rehearses the dinner with a copy of its mind, so that the octopus itself learns nothing.
+fn Voyage.would_get_in(self, puzzle: Puzzle) -> Bool {
+  var understudy = copy @mind
+  tackle(puzzle, edit understudy, @patience()).is_solved
 }
 
 // How many dead ends it will put up with at dinner.

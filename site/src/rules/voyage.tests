@@ -1,7 +1,8 @@
 import random
+import ./attempt { dead_ends }
 import ./pieces { Vessel }
 import ./puzzle { Layer }
-import ./samples { random_puzzle }
+import ./samples { gentle_puzzle, random_puzzle }
 
 fn nest(vessels: [Vessel]) -> Puzzle { Puzzle { layers: vessels.map(vessel => Layer { vessel }) } }
 
@@ -57,6 +58,20 @@ test "any voyage comes to an end, and a dinner scores just the moves that it tau
     expect not day.visits.is_empty()
     if day.dinner.is_solved {
       expect Set.of(day.novelty.moves) == Set.of(day.dinner.discoveries())
+    }
+  }
+}
+
+test "a dinner that's too hard has one new move, and takes all of the day's patience" (seed: u16) {
+  var rng = random.new(seed)
+  var voyage = Voyage(seed)
+  while voyage.phase == :building {
+    puzzle = gentle_puzzle(voyage.mind.known, edit rng)
+    is_too_hard = voyage.warnings(puzzle).has(:too_hard_today)
+    patience = voyage.patience()
+    live_a_day(edit voyage, puzzle)
+    if is_too_hard and voyage.days.last() is some(day) {
+      expect day.novelty.moves.size == 1 and dead_ends(day.dinner.beats) == patience
     }
   }
 }
