@@ -53,14 +53,15 @@ main {
 .tile h3 { margin: 0; font-size: 0.9rem; }
 
 /* The button that moves the day along stays in sight, however long its panel is. */
-.onward {
+.panel > .onward, .tray {
   position: sticky;
   bottom: 0.6rem;
-  min-height: 2.9rem;
   margin-top: auto;
   box-shadow: 0 0.25rem 0 0.5rem #faf3e3;
-  font-size: 1rem;
 }
+
+.tray { display: grid; background: #faf3e3; }
+.onward { min-height: 2.9rem; font-size: 1rem; }
 
 .mood-delighted { --mood: #ff7d8c; }
 .mood-amused { --mood: #fba24f; }

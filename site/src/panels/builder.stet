@@ -9,7 +9,7 @@ import ../rules/draft { Row }
 import ../rules/pieces { Piece, latches, vessels }
 import ../rules/puzzle { Slot }
 import ../words { capitalized }
-import ./forecast { Forecast }
+import ./forecast { Forecast, Warnings }
 
 pub view Builder() {
   <h2>"Build today’s dinner"</h2>
@@ -50,13 +50,18 @@ pub view Builder() {
   } else {
     <Forecast puzzle={bench.built}/>
   }
-  <button
-    class="primary onward"
-    disabled={bench.built.layers.is_empty()}
-    on.click={game.give(:serve(bench.built))}
-  >
-    "Lower it into the tank"
-  </button>
+
+  // The warnings stick to the foot of the screen with the button, so that it's never seen first.
+  <div class="tray">
+    <Warnings puzzle={bench.built}/>
+    <button
+      class="primary onward"
+      disabled={bench.built.layers.is_empty()}
+      on.click={game.give(:serve(bench.built))}
+    >
+      "Lower it into the tank"
+    </button>
+  </div>
 }
 
 table hint(piece: Piece) -> Str {

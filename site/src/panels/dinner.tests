@@ -66,7 +66,7 @@ test "an impossible puzzle ends in a sulk" {
 test "a bare crab can't be served" {
   tab = set_sail()
   build(tab, [])
-  expect tab.is_disabled("Lower it into the tank")
+  expect tab.is_disabled("Lower it into the tank") and tab.count(css(".caution")) == 0
 }
 
 test "a reload in the middle of dinner plays the same dinner again" {
