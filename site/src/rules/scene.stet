@@ -21,6 +21,19 @@ pub type Scene {
   claim every part in @undone {
     every outer in 0..part.layer { @undone.has(Part { layer: outer, slot: :cover }) }
   }
+  // Only real pieces are undone, and a cover only after its latches.
+  claim every part in @undone {
+    @puzzle.piece(part) is not none
+      and if part.slot == :cover {
+        every slot: Slot {
+          latch = Part { layer: part.layer, slot }
+          @puzzle.piece(latch) is none or @undone.has(latch)
+        }
+      }
+  }
+  // An arm can have the key or the crab only if the way to it is open.
+  claim if @arms.has(some(:key)) { @puzzle.has_key() and are_open(@undone, @puzzle.key_depth) }
+  claim if @arms.has(some(:crab)) { are_open(@undone, @puzzle.layers.size) }
   // No two arms hold the same thing.
   claim every a in 0..@arms.size {
     every b in 0..a { @arms[a] is none or @arms[a] != @arms[b] }
@@ -33,10 +46,15 @@ pub type Scene {
     if springs_back(@puzzle, part) { @arms.has(some(:part(part))) }
   }
 
+spec fn are_open(undone: [Part], depth: Int) -> Bool {
+  every layer in 0..depth { undone.has(Part { layer, slot: :cover }) }
+}
+
 fn springs_back(puzzle: Puzzle, part: Part) -> Bool { puzzle.piece(part)?.springs_back else false }
 
 pub fn Scene.new(puzzle: Puzzle) -> Scene {
   claim result.puzzle == puzzle and result.undone.is_empty()
+  claim every held in result.arms { held is none }
 
   Scene { puzzle, undone: [], arms: List.filled(arm_count, none) }
 }
@@ -117,6 +135,11 @@ spec fn depth_touched(puzzle: Puzzle, act: Act) -> Int {
   }
 }
 
+// Whether an act is the right move for this piece.
+pub spec fn undoes(puzzle: Puzzle, act: Act, part: Part) -> Bool {
+  puzzle.piece(part) is some(piece) and act == :work(part, piece.move)
+}
+
 pub fn Scene.apply(edit self, step: Step) {
   proved require @allows(step)
   claim @puzzle == old @puzzle
@@ -139,6 +162,27 @@ pub fn Scene.apply(edit self, step: Step) {
       or (@puzzle.piece(part) is some(piece)
         and step.act == :work(part, piece.move)
         and not (part.slot == :cover and old @is_latched(part.layer)))
+  }
+
+  // What's undone stays undone, and the right move does undo its piece.
+  claim every part in old @undone { @undone.has(part) }
+  claim every part: Part {
+    if undoes(@puzzle, step.act, part) { @undone.has(part) }
+  }
+
+  // The arm ends up with what it reached for, and a wrong move changes nothing.
+  claim match step.act {
+    :steady(layer) => @arms[step.arm] == :jar(layer)
+    :take_key => @arms[step.arm] == :key
+    :drop_key => @arms[step.arm] is none
+    :take_crab => @arms[step.arm] == :crab
+    :work(part, _) => if not undoes(@puzzle, step.act, part) {
+      identical(self, old self)
+    } else if springs_back(@puzzle, part) {
+      @arms[step.arm] == :part(part)
+    } else {
+      @arms[step.arm] == old @arms[step.arm]
+    }
   }
 
   match step.act {
