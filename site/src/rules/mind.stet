@@ -7,9 +7,14 @@ pub type Mind {
   pub readonly ruled_out: List<(Piece, Move)>,
   instincts: List<Move>,  // Every move, in the order that they occur to this octopus.
 }
+  // Every move will occur to it, and it never rules out the one that works.
+  claim every move: Move { @instincts.has(move) }
+  claim every piece: Piece { not @ruled_out.has((piece, piece.move)) }
 
 // Each seed gives a slightly different animal.
 pub fn Mind.new(seed: Int, known: List<Move> = [:pull]) -> Mind {
+  claim result.known == known and result.ruled_out.is_empty()
+
   var rng = random.new(seed)
   var ranked = List<(Int, Move)>()
   for move in Move.all { ranked.push((move.awkwardness + rng.below(3), move)) }
@@ -23,6 +28,8 @@ pub fn Mind.knows(self, move: Move) -> Bool { @known.has(move) }
 // The moves that are still worth trying on a piece, with familiar ones first. This never looks at
 // which of them is right.
 pub fn Mind.hunches(self, piece: Piece) -> List<Move> {
+  claim every move: Move { result.has(move) == not @ruled_out.has((piece, move)) }
+
   untried = @instincts.filter(move => not @ruled_out.has((piece, move)))
   untried.sorted_by(move => not @knows(move))
 }
@@ -39,6 +46,15 @@ pub fn Mind.notice(edit self, piece: Piece, move: Move) -> Lesson {
   claim every other: Move {
     @knows(other) == (old @knows(other) or (other == move and move == piece.move))
   }
+
+  // It rules out just the moves that it has seen fail.
+  claim every other: (Piece, Move) {
+    @ruled_out.has(other)
+      == (old @ruled_out.has(other) or (other == (piece, move) and move != piece.move))
+  }
+
+  claim (result == :dead_end) == (move != piece.move)
+  claim (result == :discovery) == (move == piece.move and not old @knows(move))
 
   if move != piece.move {
     @ruled_out.push_unique((piece, move))

@@ -11,15 +11,72 @@ pub spec fn is_learned(step: Step, mind: Mind) -> Bool {
   if step.act is :work(_, move) { mind.known.has(move) } else { true }
 }
 
-// Whether some arm could undo this piece this very moment, by a move that's been learned.
+// The key can always be put down, so the arm that has it counts too.
+pub spec fn has_spare_arm(scene: Scene) -> Bool { scene.arms.has(none) or scene.holds(:key) }
+
+// Whether it could set about this move now, even if it first has to steady a jar, fetch the key or
+// put the key down.
+pub spec fn could_try(scene: Scene, part: Part, move: Move) -> Bool {
+  scene.is_workable(part)
+    and has_spare_arm(scene)
+    and (move != :unlock or (scene.puzzle.has_key() and scene.can_reach(scene.puzzle.key_depth)))
+}
+
+// That leaves out no move that the scene would let an arm make.
+pub proof fn could_try_all_that_is_allowed(scene: Scene, arm: Arm, part: Part, move: Move) {
+  claim if scene.allows(Step { arm, act: :work(part, move) }) { could_try(scene, part, move) }
+}
+
 spec fn could_undo(scene: Scene, mind: Mind, part: Part) -> Bool {
   scene.puzzle.piece(part) is some(piece)
     and mind.known.has(piece.move)
-    and any arm: Arm { scene.allows(Step { arm, act: :work(part, piece.move) }) }
+    and could_try(scene, part, piece.move)
 }
 
-spec fn has_known_opening(scene: Scene, mind: Mind) -> Bool {
-  any part: Part { could_undo(scene, mind, part) }
+spec fn could_take_crab(scene: Scene) -> Bool {
+  scene.can_reach(scene.puzzle.layers.size) and has_spare_arm(scene)
+}
+
+pub spec fn has_known_opening(scene: Scene, mind: Mind) -> Bool {
+  not scene.holds(:crab)
+    and (could_take_crab(scene) or any part: Part { could_undo(scene, mind, part) })
+}
+
+spec fn could_guess(scene: Scene, mind: Mind, part: Part, move: Move) -> Bool {
+  scene.puzzle.piece(part) is some(piece)
+    and not mind.ruled_out.has((piece, move))
+    and could_try(scene, part, move)
+}
+
+pub spec fn has_guess(scene: Scene, mind: Mind) -> Bool {
+  any part: Part {
+    any move: Move { could_guess(scene, mind, part, move) }
+  }
+}
+
+// Whether the step makes this move, or does what has to come before it.
+spec fn leads_to(scene: Scene, step: Step, part: Part, move: Move) -> Bool {
+  match step.act {
+    :work(_, _) => step.act == :work(part, move)
+    :steady(layer) => scene.would_spin(part, move) and layer == part.layer
+    :take_key => move == :unlock
+    :drop_key => move != :unlock and not scene.arms.has(none)
+    :take_crab => false
+  }
+}
+
+// Whether the step tries a move on a piece that it doesn't undo.
+pub spec fn is_wrong(scene: Scene, step: Step) -> Bool {
+  step.act is :work(part, move) and scene.puzzle.piece(part)?.move != move
+}
+
+// Whether the step is on the way to a move that hasn't been ruled out.
+pub spec fn is_fresh_guess(scene: Scene, mind: Mind, step: Step) -> Bool {
+  any part: Part {
+    any move: Move {
+      could_guess(scene, mind, part, move) and leads_to(scene, step, part, move)
+    }
+  }
 }
 
 // `turn` counts the steps so far, so that the free arms take turns.
@@ -27,16 +84,18 @@ pub fn decide(scene: Scene, mind: Mind, turn: Size, has_patience: Bool) -> Decis
   claim match result {
     :follow(steps) => steps.size > 0
       and scene.allows(steps[0])
+      and not is_wrong(scene, steps[0])
       and every step in steps { is_learned(step, mind) }
-    :experiment(step) => has_patience and scene.allows(step)
-    :give_up => not has_patience or next_experiment(scene, mind, turn) is none
+    :experiment(step) => scene.allows(step) and is_fresh_guess(scene, mind, step)
+    :give_up => true
   }
 
-  // It experiments, or gives up, just when it has no step to begin a plan with.
-  claim (result is :follow(_)) == (next_known_step(scene, mind, turn) is not none)
+  // It has a plan just when there's something that it knows how to get on with.
+  claim (result is :follow(_)) == has_known_opening(scene, mind)
 
-  // So it never guesses while there's something that it knows how to undo.
-  claim if has_known_opening(scene, mind) and not scene.holds(:crab) { result is :follow(_) }
+  // With no plan it experiments, for as long as it has the patience and anything is left to try.
+  claim (result is :experiment(_))
+    == (not has_known_opening(scene, mind) and has_patience and has_guess(scene, mind))
 
   steps = plan(scene, mind, turn)
   if not steps.is_empty() { return :follow(steps) }
@@ -68,8 +127,10 @@ pub fn plan(scene: Scene, mind: Mind, turn: Size) -> List<Step> {
 pub fn reaches_crab(steps: [Step]) -> Bool { steps.any(step => step.act == :take_crab) }
 
 fn next_known_step(scene: Scene, mind: Mind, turn: Int) -> Step? {
-  claim if result is some(step) { scene.allows(step) and is_learned(step, mind) }
-  claim if has_known_opening(scene, mind) and not scene.holds(:crab) { result is not none }
+  claim (result is not none) == has_known_opening(scene, mind)
+  claim if result is some(step) {
+    scene.allows(step) and is_learned(step, mind) and not is_wrong(scene, step)
+  }
 
   if scene.holds(:crab) { return none }
   if scene.can_reach(scene.puzzle.layers.size) { return with_free_arm(scene, :take_crab, turn) }
@@ -87,9 +148,15 @@ fn next_known_step(scene: Scene, mind: Mind, turn: Int) -> Step? {
 }
 
 fn next_experiment(scene: Scene, mind: Mind, turn: Int) -> Step? {
-  claim if result is some(step) { scene.allows(step) }
+  claim (result is not none) == has_guess(scene, mind)
+  claim if result is some(step) { scene.allows(step) and is_fresh_guess(scene, mind, step) }
 
-  for part in scene.workable_parts() {
+  parts = scene.workable_parts()
+  for index, part in parts {
+    invariant every earlier in 0..index {
+      every move: Move { not could_guess(scene, mind, parts[earlier], move) }
+    }
+
     piece = scene.puzzle.piece(part) else continue
     for move in mind.hunches(piece) {
       if step_toward(scene, part, move, turn) is some(step) { return step }
@@ -101,11 +168,9 @@ fn next_experiment(scene: Scene, mind: Mind, turn: Int) -> Step? {
 
 // The move itself, or else whatever has to be done before it.
 fn step_toward(scene: Scene, part: Part, move: Move, turn: Int) -> Step? {
-  claim match result {
-    some(step) =>
-      scene.allows(step) and (step.act is not :work(_, _) or step.act == :work(part, move))
-    none => every arm: Arm { not scene.allows(Step { arm, act: :work(part, move) }) }
-  }
+  proved require scene.is_workable(part)
+  claim (result is not none) == could_try(scene, part, move)
+  claim if result is some(step) { scene.allows(step) and leads_to(scene, step, part, move) }
 
   if scene.would_spin(part, move) { return with_free_arm(scene, :steady(part.layer), turn) }
   if move != :unlock { return with_free_arm(scene, :work(part, move), turn) }

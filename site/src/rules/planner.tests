@@ -23,3 +23,13 @@ test "with no plan it experiments, for as long as it has the patience" {
   expect decide(scene, mind, 5, true) == :experiment(Step { arm: 5, act: :work(plug, :twist) })
   expect decide(scene, mind, 5, false) == :give_up
 }
+
+test "it plans to steady a jar or fetch the key for a move that it knows, even with no patience" {
+  jar = Scene(Puzzle { layers: [Layer { vessel: :jar }] })
+  expect decide(jar, Mind(1, known: [:twist]), 0, false) is :follow(steps)
+    and steps[0].act == :steady(0)
+
+  locked = Scene(Puzzle { layers: [Layer { vessel: :box, upper: :padlock }] })
+  expect decide(locked, Mind(1, known: [:unlock]), 0, false) is :follow(unlocking)
+    and unlocking[0].act == :take_key
+}
