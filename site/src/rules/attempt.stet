@@ -1,7 +1,7 @@
 // One whole go at a puzzle, recorded so that the page can play it back.
 import ./mind { Lesson, Mind }
-import ./pieces { Move }
-import ./planner
+import ./pieces { Move, Piece }
+import ./planner { has_guess, has_known_opening, is_fresh_guess, is_learned, is_wrong }
 import ./puzzle { Puzzle }
 import ./scene { Scene, Step }
 
@@ -9,13 +9,126 @@ import ./scene { Scene, Step }
 // an experiment.
 pub data Beat { step: Step, plan: List<Step>, lesson: Lesson, scene: Scene, mind: Mind }
 
-pub data Attempt { puzzle: Puzzle, beats: List<Beat>, is_solved: Bool }
+// Only `tackle` makes one, so its claims cover every dinner, rehearsal and night.
+pub type Attempt {
+  pub readonly puzzle: Puzzle,
+  pub readonly beats: List<Beat>,
+  pub readonly is_solved: Bool,
+}
+  // "Solved" means that an arm holds the crab.
+  claim @is_solved == scene_after(@puzzle, @beats).holds(:crab)
+
+pub spec fn scene_after(puzzle: Puzzle, beats: [Beat]) -> Scene {
+  beats.last()?.scene else Scene(puzzle)
+}
+
+pub spec fn mind_after(first: Mind, beats: [Beat]) -> Mind { beats.last()?.mind else first }
+
+// Whether a beat has the step that the planner chose.
+spec fn was_chosen(beat: Beat, scene: Scene, mind: Mind, turn: Size, has_patience: Bool) -> Bool {
+  match planner.decide(scene, mind, turn, has_patience) {
+    :follow(steps) => beat.plan == steps and beat.plan.first() == beat.step
+    :experiment(guess) => beat.plan.is_empty() and beat.step == guess
+    :give_up => false
+  }
+}
+
+// Whether a beat keeps the brief's rule, given how things stood before it.
+spec fn is_plan_or_guess(beat: Beat, scene: Scene, mind: Mind) -> Bool {
+  if has_known_opening(scene, mind) {
+    beat.plan.first() == beat.step
+      and not is_wrong(scene, beat.step)
+      and every step in beat.plan { is_learned(step, mind) }
+  } else {
+    beat.plan.is_empty() and is_fresh_guess(scene, mind, beat.step)
+  }
+}
+
+// Whether a beat records just what came of its step.
+spec fn is_outcome(beat: Beat, scene: Scene, mind: Mind) -> Bool {
+  scene.allows(beat.step)
+    and beat.scene == applied(scene, beat.step)
+    and is_lesson(beat.lesson, beat.step, scene.puzzle, mind, beat.mind)
+}
+
+// It learns a move by seeing it work, and rules one out by seeing it fail.
+spec fn is_lesson(lesson: Lesson, step: Step, puzzle: Puzzle, earlier: Mind, later: Mind) -> Bool {
+  :work(part, tried) = step.act else return lesson == :nothing_new and later == earlier
+  piece = puzzle.piece(part) else return false
+  does_work = tried == piece.move
+  (lesson == :dead_end) == (not does_work)
+    and (lesson == :discovery) == (does_work and not earlier.knows(tried))
+    and (every move: Move {
+      later.knows(move) == (earlier.knows(move) or (does_work and move == tried))
+    })
+    and every guess: (Piece, Move) {
+      later.ruled_out.has(guess)
+        == (earlier.ruled_out.has(guess) or (not does_work and guess == (piece, tried)))
+    }
+}
+
+// Lets a claim speak of the scene that a step leaves.
+fn applied(scene: Scene, step: Step) -> Scene {
+  proved require scene.allows(step)
+
+  var next = copy scene
+  next.apply(step)
+  next
+}
+
+// Whether each beat follows from the ones before it.
+spec fn is_true_record(beats: [Beat], puzzle: Puzzle, first: Mind, patience: Int) -> Bool {
+  every turn, beat in beats {
+    scene = scene_after(puzzle, beats[..turn])
+    mind = mind_after(first, beats[..turn])
+    was_chosen(beat, scene, mind, turn, dead_ends(beats[..turn]) < patience)
+      and is_plan_or_guess(beat, scene, mind)
+      and is_outcome(beat, scene, mind)
+  }
+}
+
+spec fn has_worked(beats: [Beat], move: Move) -> Bool {
+  any beat in beats {
+    beat.step.act is :work(part, tried) and tried == move and beat.scene.undone.has(part)
+  }
+}
 
 // The octopus stops experimenting once it has met `patience` dead ends.
 pub fn tackle(puzzle: Puzzle, edit mind: Mind, patience: Int) -> Attempt {
+  claim result.puzzle == puzzle
+  claim is_true_record(result.beats, puzzle, old mind, patience)
+  claim mind == mind_after(old mind, result.beats)
+
+  // No plan ever has a move that it neither knew already nor had seen work by then.
+  claim every turn, beat in result.beats {
+    every step in beat.plan {
+      if step.act is :work(_, move) {
+        old mind.knows(move) or has_worked(result.beats[..turn], move)
+      }
+    }
+  }
+
+  // It gives up only with no plan, and with no patience or nothing left to try.
+  claim if not result.is_solved {
+    last = scene_after(puzzle, result.beats)
+    not has_known_opening(last, mind)
+      and (dead_ends(result.beats) >= patience or not has_guess(last, mind))
+  }
+
+  claim dead_ends(result.beats) <= max(patience, 0)
+
   var scene = Scene(puzzle)
   var beats = List<Beat>()
   while not scene.holds(:crab) {
+    invariant scene.puzzle == puzzle and scene == scene_after(puzzle, beats)
+    invariant mind == mind_after(old mind, beats)
+    invariant is_true_record(beats, puzzle, old mind, patience)
+    invariant every move: Move {
+      if mind.knows(move) { old mind.knows(move) or has_worked(beats, move) }
+    }
+
+    invariant dead_ends(beats) <= max(patience, 0)
+
     (step, plan) = match planner.decide(scene, mind, beats.size, dead_ends(beats) < patience) {
       :follow(steps) => (steps[0], steps)
       :experiment(guess) => (guess, List<Step>())
@@ -31,6 +144,8 @@ pub fn tackle(puzzle: Puzzle, edit mind: Mind, patience: Int) -> Attempt {
 }
 
 fn learn_from(step: Step, puzzle: Puzzle, edit mind: Mind) -> Lesson {
+  claim is_lesson(result, step, puzzle, old mind, mind)
+
   :work(part, move) = step.act else return :nothing_new
   mind.notice(puzzle.piece(part) else panic("a missing piece can't be worked on"), move)
 }

@@ -136,7 +136,7 @@ spec fn depth_touched(puzzle: Puzzle, act: Act) -> Int {
 }
 
 // Whether an act is the right move for this piece.
-pub spec fn undoes(puzzle: Puzzle, act: Act, part: Part) -> Bool {
+spec fn undoes(puzzle: Puzzle, act: Act, part: Part) -> Bool {
   puzzle.piece(part) is some(piece) and act == :work(part, piece.move)
 }
 
