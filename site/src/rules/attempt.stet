@@ -2,8 +2,9 @@
 import ./mind { Lesson, Mind }
 import ./pieces { Move, Piece }
 import ./planner { has_guess, has_known_opening, is_fresh_guess, is_learned, is_wrong }
-import ./puzzle { Puzzle }
+import ./puzzle { Part, Puzzle }
 import ./scene { Scene, Step }
+import ./solvable
 
 // A step, and how things stood after it. `plan` begins with the step, or is empty if the step was
 // an experiment.
@@ -87,6 +88,12 @@ spec fn is_true_record(beats: [Beat], puzzle: Puzzle, first: Mind, patience: Int
   }
 }
 
+pub spec fn knows_all(mind: Mind, puzzle: Puzzle) -> Bool {
+  every part: Part {
+    if puzzle.piece(part) is some(piece) { mind.knows(piece.move) }
+  }
+}
+
 spec fn has_worked(beats: [Beat], move: Move) -> Bool {
   any beat in beats {
     beat.step.act is :work(part, tried) and tried == move and beat.scene.undone.has(part)
@@ -117,6 +124,18 @@ pub fn tackle(puzzle: Puzzle, edit mind: Mind, patience: Int) -> Attempt {
 
   claim dead_ends(result.beats) <= max(patience, 0)
 
+  // A puzzle with a flaw is never solved. It gives up on any other only when its patience is spent,
+  // and the puzzle has a move that it still doesn't know.
+  claim if result.is_solved {
+    puzzle.flaw() is none and knows_all(mind, puzzle)
+  } else if puzzle.flaw() is none {
+    dead_ends(result.beats) == max(patience, 0) and not knows_all(mind, puzzle)
+  }
+
+  claim every move: Move {
+    if old mind.knows(move) { mind.knows(move) }
+  }
+
   var scene = Scene(puzzle)
   var beats = List<Beat>()
   while not scene.holds(:crab) {
@@ -125,6 +144,14 @@ pub fn tackle(puzzle: Puzzle, edit mind: Mind, patience: Int) -> Attempt {
     invariant is_true_record(beats, puzzle, old mind, patience)
     invariant every move: Move {
       if mind.knows(move) { old mind.knows(move) or has_worked(beats, move) }
+    }
+
+    invariant every move: Move {
+      if old mind.knows(move) { mind.knows(move) }
+    }
+
+    invariant every part in scene.undone {
+      puzzle.piece(part) is some(piece) and mind.knows(piece.move)
     }
 
     invariant dead_ends(beats) <= max(patience, 0)
@@ -138,6 +165,12 @@ pub fn tackle(puzzle: Puzzle, edit mind: Mind, patience: Int) -> Attempt {
     scene.apply(step)
     lesson = learn_from(step, puzzle, edit mind)
     beats.push(Beat { step, plan, lesson, scene, mind })
+  }
+
+  proof if scene.holds(:crab) {
+    solvable.a_flaw_keeps_the_crab_in(scene)
+  } else if puzzle.flaw() is none {
+    solvable.no_flaw_leaves_a_way(scene)
   }
 
   Attempt { puzzle, beats, is_solved: scene.holds(:crab) }

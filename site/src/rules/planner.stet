@@ -33,7 +33,7 @@ spec fn could_undo(scene: Scene, mind: Mind, part: Part) -> Bool {
     and could_try(scene, part, piece.move)
 }
 
-spec fn could_take_crab(scene: Scene) -> Bool {
+pub spec fn could_take_crab(scene: Scene) -> Bool {
   scene.can_reach(scene.puzzle.layers.size) and has_spare_arm(scene)
 }
 

@@ -40,10 +40,21 @@ pub type Scene {
   }
   // An arm holds a piece only to keep it undone, and every piece that would spring back has an arm.
   claim every held in @arms {
-    if held is some(:part(part)) { @undone.has(part) }
+    if held is some(:part(part)) { @undone.has(part) and springs_back(@puzzle, part) }
   }
   claim every part in @undone {
     if springs_back(@puzzle, part) { @arms.has(some(:part(part))) }
+  }
+  // Only a jar is steadied, and one that's open still has an arm on it.
+  claim every held in @arms {
+    if held is some(:jar(layer)) { @puzzle.piece(Part { layer, slot: :cover }) == :jar }
+  }
+  claim every part in @undone {
+    if @puzzle.piece(part) == :jar { @arms.has(some(:jar(part.layer))) }
+  }
+  // No padlock is ever undone by a key that lay behind it.
+  claim every part in @undone {
+    if @puzzle.piece(part) == :padlock { @puzzle.key_depth <= part.layer }
   }
 
 spec fn are_open(undone: [Part], depth: Int) -> Bool {

@@ -1,6 +1,6 @@
 // The whole game. A voyage follows from its seed and the keeper's orders, and from nothing else.
 import json { Json }
-import ./attempt { Attempt, tackle }
+import ./attempt { Attempt, dead_ends, tackle }
 import ./mind { Mind }
 import ./night { Visit, finds, roam }
 import ./novelty { Memory, Mood, Novelty }
@@ -79,6 +79,21 @@ fn Voyage.serve(edit self, puzzle: Puzzle) {
       and puzzle.flaw() is none
       and old @novelty(puzzle).moves.size <= 1)
 
+  // The two cautions that say it "will sulk" are never wrong.
+  claim every flaw: Flaw {
+    if old @warnings(puzzle).has(:flaw(flaw)) { @days.last()?.mood == :sulking }
+  }
+
+  // It makes no more wrong guesses than the forecast said, and sulks at a puzzle that could be
+  // solved only once it has made them all.
+  claim @days.last() is some(day)
+    and day.dinner.puzzle == puzzle
+    and (day.mood == :sulking) == (not day.dinner.is_solved)
+    and dead_ends(day.dinner.beats) <= old @patience()
+    and if day.mood == :sulking and puzzle.flaw() is none {
+      dead_ends(day.dinner.beats) == old @patience()
+    }
+
   novelty = @novelty(puzzle)
   patience = @patience()
   dinner = tackle(puzzle, edit @mind, patience)
@@ -101,6 +116,9 @@ fn Voyage.pass_night(edit self) {
 pub fn Voyage.novelty(self, puzzle: Puzzle) -> Novelty { @memory.novelty(puzzle, @mind.known) }
 
 pub fn Voyage.warnings(self, puzzle: Puzzle) -> List<Warning> {
+  claim every flaw: Flaw { result.has(:flaw(flaw)) == (puzzle.flaw() == flaw) }
+  claim result.has(:lot_to_learn) == (@novelty(puzzle).moves.size > 1)
+
   var warnings = List<Warning>()
   if puzzle.flaw() is some(flaw) { warnings.push(:flaw(flaw)) }
   if @novelty(puzzle).moves.size > 1 { warnings.push(:lot_to_learn) }

@@ -1,5 +1,4 @@
 import random
-import ./attempt { dead_ends }
 import ./pieces { Vessel }
 import ./puzzle { Layer }
 import ./samples { gentle_puzzle, random_puzzle }
