@@ -1,6 +1,7 @@
 // What the octopus gets up to once the lights are out.
-import ./attempt { Attempt, dead_ends, tackle }
+import ./attempt { Attempt, dead_ends, knows_all, tackle }
 import ./mind { Mind }
+import ./pieces { Move }
 import ./planner
 import ./scene { Scene }
 import ./ship { Place, Ship, gates }
@@ -18,11 +19,30 @@ spec fn leads_into(visits: [Visit], room: Int) -> Bool {
   }
 }
 
+pub spec fn wrong_guesses(visits: [Visit]) -> Int {
+  visits.sum(visit => dead_ends(visit.attempt.beats))
+}
+
 // `found` has the places that it opened on earlier nights. The crew shut everything each morning,
 // so every night starts from the tank.
 pub fn roam(ship: Ship, edit mind: Mind, found: [Place], restlessness: Int) -> List<Visit> {
   // It touches nothing in a room until it has opened the way there, that same night.
   claim every index, visit in result { leads_into(result[..index], visit.place.room) }
+
+  // It tackles each place as that's really fastened, spare latches and all.
+  claim every visit in result { visit.attempt.puzzle == ship.puzzle(visit.place) }
+
+  // It makes no more wrong guesses in the whole night than its mood allows.
+  claim wrong_guesses(result) <= max(restlessness, 0)
+
+  // It forgets nothing, and gets into a place only by moves that it knows by morning.
+  claim every move: Move {
+    if old mind.knows(move) { mind.knows(move) }
+  }
+
+  claim every visit in result {
+    if visit.attempt.is_solved { knows_all(mind, visit.attempt.puzzle) }
+  }
 
   var visits = List<Visit>()
   var opened = found.list()
@@ -30,6 +50,13 @@ pub fn roam(ship: Ship, edit mind: Mind, found: [Place], restlessness: Int) -> L
   while energy > 0 and room < gates.size {
     invariant room >= 0 and every reached in 0..=room { leads_into(visits, reached) }
     invariant every index, earlier in visits { leads_into(visits[..index], earlier.place.room) }
+    invariant every earlier in visits { earlier.attempt.puzzle == ship.puzzle(earlier.place) }
+    invariant wrong_guesses(visits) <= min(restlessness - energy, max(restlessness, 0))
+    invariant every move: Move {
+      if old mind.knows(move) { mind.knows(move) }
+    }
+
+    invariant every earlier in visits { knows_all(mind, earlier.attempt.puzzle) }
 
     goal = choose_goal(ship, mind, opened)
     place = if goal.room > room { gates[room] } else { goal }

@@ -1,5 +1,3 @@
-import ./pieces { Move }
-
 fn route(visits: [Visit]) -> List<(Place, Bool)> {
   visits.map(visit => (visit.place, visit.attempt.is_solved))
 }

@@ -2,7 +2,7 @@
 import json { Json }
 import ./attempt { Attempt, dead_ends, tackle }
 import ./mind { Mind }
-import ./night { Visit, finds, roam }
+import ./night { Visit, finds, roam, wrong_guesses }
 import ./novelty { Memory, Mood, Novelty }
 import ./pieces { Latch }
 import ./puzzle { Flaw, Puzzle }
@@ -35,6 +35,8 @@ pub type Voyage {
 }
   claim @days.size <= days_to_port
   claim if @phase == :building { @days.size < days_to_port } else { @days.size > 0 }
+  // No night has more wrong guesses than that day's mood allows.
+  claim every day in @days { wrong_guesses(day.visits) <= day.mood.restlessness }
 
 pub fn Voyage.new(seed: Int, orders: [Order] = []) -> Voyage {
   var voyage = Voyage { ship: Ship(seed), mind: Mind(seed) }
