@@ -2,7 +2,7 @@
 import ./mind { Lesson, Mind }
 import ./pieces { Move, Piece }
 import ./planner { has_guess, has_known_opening, is_fresh_guess, is_learned, is_wrong }
-import ./puzzle { Part, Puzzle }
+import ./puzzle { Puzzle, has_piece }
 import ./scene { Scene, Step }
 import ./solvable
 
@@ -18,6 +18,7 @@ pub type Attempt {
 }
   // "Solved" means that an arm holds the crab.
   claim @is_solved == scene_after(@puzzle, @beats).holds(:crab)
+  claim if @is_solved { @puzzle.flaw() is none }
 
 pub spec fn scene_after(puzzle: Puzzle, beats: [Beat]) -> Scene {
   beats.last()?.scene else Scene(puzzle)
@@ -89,8 +90,8 @@ spec fn is_true_record(beats: [Beat], puzzle: Puzzle, first: Mind, patience: Int
 }
 
 pub spec fn knows_all(mind: Mind, puzzle: Puzzle) -> Bool {
-  every part: Part {
-    if puzzle.piece(part) is some(piece) { mind.knows(piece.move) }
+  every piece: Piece {
+    if has_piece(puzzle, puzzle.layers.size, piece) { mind.knows(piece.move) }
   }
 }
 

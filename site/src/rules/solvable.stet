@@ -1,6 +1,7 @@
 // Proofs that a puzzle can be solved just when `Puzzle.flaw` finds nothing wrong with it.
+import ./pieces { Piece }
 import ./planner { could_take_crab, could_try, has_spare_arm }
-import ./puzzle { Part, kept_parts }
+import ./puzzle { Part, has_piece, kept_parts }
 import ./scene { Scene, Thing }
 
 // What an arm holds for the sake of a part that ties one up.
@@ -20,10 +21,19 @@ spec fn part_of(held: Thing?) -> Part {
 // No steps at all, however they're chosen, get the crab out of a puzzle that has a flaw.
 pub proof fn a_flaw_keeps_the_crab_in(scene: Scene) {
   require scene.holds(:crab)
-  claim every part: Part { not scene.is_fastened(part) }
+  claim every piece: Piece {
+    if has_piece(scene.puzzle, scene.puzzle.layers.size, piece) {
+      any part in scene.undone { scene.puzzle.piece(part) == piece }
+    }
+  }
+
   claim scene.puzzle.flaw() is none
 
-  prove every part: Part { not scene.is_fastened(part) }
+  prove every layer in 0..scene.puzzle.layers.size {
+    not scene.is_fastened(Part { layer, slot: :upper })
+      and not scene.is_fastened(Part { layer, slot: :lower })
+      and scene.is_open(layer)
+  }
 
   // Each part that ties up an arm has one of its own, and the crab has another.
   pigeonhole(

@@ -1,11 +1,11 @@
 // The whole game. A voyage follows from its seed and the keeper's orders, and from nothing else.
 import json { Json }
-import ./attempt { Attempt, dead_ends, tackle }
+import ./attempt { Attempt, dead_ends, knows_all, tackle }
 import ./mind { Mind }
 import ./night { Visit, finds, roam, wrong_guesses }
-import ./novelty { Memory, Mood, Novelty }
-import ./pieces { Latch }
-import ./puzzle { Flaw, Puzzle }
+import ./novelty { Memory, Mood, Novelty, Pairing, has_pairing }
+import ./pieces { Latch, Piece }
+import ./puzzle { Flaw, Puzzle, has_piece }
 import ./ship { Place, Ship }
 
 pub const days_to_port = 12
@@ -35,8 +35,30 @@ pub type Voyage {
 }
   claim @days.size <= days_to_port
   claim if @phase == :building { @days.size < days_to_port } else { @days.size > 0 }
+  // It remembers the pairings of just the dinners that it solved, and still knows all their moves.
+  claim every pairing: Pairing { @memory.seen.has(pairing) == has_solved_with(@days, pairing) }
+  claim every day in @days {
+    if day.dinner.is_solved { knows_all(@mind, day.dinner.puzzle) }
+  }
+  // Its record is the most arms that any of those dinners took.
+  claim every day in @days {
+    if day.dinner.is_solved { day.dinner.puzzle.arms_needed() <= @memory.most_arms }
+  }
+  claim @memory.most_arms == 1 or any day in @days {
+    day.dinner.is_solved and day.dinner.puzzle.arms_needed() == @memory.most_arms
+  }
   // No night has more wrong guesses than that day's mood allows.
   claim every day in @days { wrong_guesses(day.visits) <= day.mood.restlessness }
+
+spec fn has_solved(days: [Day], puzzle: Puzzle) -> Bool {
+  any day in days { day.dinner.is_solved and day.dinner.puzzle == puzzle }
+}
+
+spec fn has_solved_with(days: [Day], pairing: Pairing) -> Bool {
+  any day in days {
+    day.dinner.is_solved and has_pairing(day.dinner.puzzle, pairing)
+  }
+}
 
 pub fn Voyage.new(seed: Int, orders: [Order] = []) -> Voyage {
   var voyage = Voyage { ship: Ship(seed), mind: Mind(seed) }
@@ -96,6 +118,16 @@ fn Voyage.serve(edit self, puzzle: Puzzle) {
       dead_ends(day.dinner.beats) == old @patience()
     }
 
+  // A dinner is scored as it was forecast, and one that's too hard has just one new move.
+  claim @days.last() is some(day)
+    and day.novelty == old @novelty(puzzle)
+    and day.mood == day.novelty.mood(day.dinner.is_solved)
+    and @spirits == (old @spirits + day.mood.spirits).clamp(0, 100)
+  claim if old @warnings(puzzle).has(:too_hard_today) { old @novelty(puzzle).moves.size == 1 }
+
+  // A puzzle that it has solved before always bores it.
+  claim if has_solved(old @days, puzzle) { @days.last()?.mood == :bored }
+
   novelty = @novelty(puzzle)
   patience = @patience()
   dinner = tackle(puzzle, edit @mind, patience)
@@ -115,7 +147,30 @@ fn Voyage.pass_night(edit self) {
   @phase = :morning
 }
 
-pub fn Voyage.novelty(self, puzzle: Puzzle) -> Novelty { @memory.novelty(puzzle, @mind.known) }
+pub fn Voyage.novelty(self, puzzle: Puzzle) -> Novelty {
+  claim result.moves.is_empty() == knows_all(@mind, puzzle)
+
+  // A pairing is fresh until the octopus has solved a dinner that has it.
+  claim every pairing: Pairing {
+    result.pairings.has(pairing)
+      == (has_pairing(puzzle, pairing) and not has_solved_with(@days, pairing))
+  }
+
+  claim if has_solved(@days, puzzle) { result.moves.is_empty() and result.pairings.is_empty() }
+
+  fresh = @memory.novelty(puzzle, @mind.known)
+  proof if fresh.moves.first() is some(move) {
+    if Piece.all.first_where(piece => piece.move == move) is some(piece) {
+      prove has_piece(puzzle, puzzle.layers.size, piece) and not @mind.knows(piece.move)
+    }
+  }
+
+  proof if fresh.pairings.first() is some(pairing) {
+    prove has_pairing(puzzle, pairing) and not has_solved_with(@days, pairing)
+  }
+
+  fresh
+}
 
 pub fn Voyage.warnings(self, puzzle: Puzzle) -> List<Warning> {
   claim every flaw: Flaw { result.has(:flaw(flaw)) == (puzzle.flaw() == flaw) }
