@@ -31,6 +31,7 @@ pub fn Place.is_gate(self) -> Bool { self is :tank_lid | :air_vent | :deck_hatch
 claim every room, gate in gates { gate.is_gate() and gate.room == room }
 
 pub type Ship { fastenings: List<Layer> }
+  claim @fastenings.size == Place.all.size
 
 // Each seed hangs the latches in different places.
 pub fn Ship.new(seed: Int) -> Ship {
@@ -61,8 +62,27 @@ pub fn Ship.moves_to_the_sea(self) -> List<Move> {
 
 pub fn Ship.has_room_for_latch(self, place: Place) -> Bool { @fastening(place).lower is none }
 
+// Whether `later` is `earlier` with this one latch added, and nothing moved or taken off.
+pub spec fn is_fitted(earlier: Ship, later: Ship, place: Place, latch: Latch) -> Bool {
+  layer = earlier.fastening(place)
+  (every other: Place {
+    other == place or later.fastening(other) == earlier.fastening(other)
+  })
+    and ((layer.upper is none and later.fastening(place) == Layer { ..layer, upper: latch })
+      or (layer.lower is none and later.fastening(place) == Layer { ..layer, lower: latch }))
+}
+
+spec fn latches_at(ship: Ship, place: Place) -> Int {
+  Int(ship.fastening(place).upper is not none) + Int(ship.fastening(place).lower is not none)
+}
+
+pub spec fn latches_on_gates(ship: Ship) -> Int { gates.sum(gate => latches_at(ship, gate)) }
+
 // Returns false if the place already has two latches.
 pub fn Ship.fit(edit self, place: Place, latch: Latch) -> Bool {
+  claim result == old @has_room_for_latch(place)
+  claim if result { is_fitted(old self, self, place, latch) } else { identical(self, old self) }
+
   if not @has_room_for_latch(place) { return false }
   edit layer = @fastenings[Int(place)]
   if layer.upper is none { layer.upper = latch } else { layer.lower = latch }

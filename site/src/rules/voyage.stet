@@ -6,7 +6,7 @@ import ./night { Visit, finds, roam, wrong_guesses }
 import ./novelty { Memory, Mood, Novelty, Pairing, has_pairing }
 import ./pieces { Latch, Piece }
 import ./puzzle { Flaw, Puzzle, has_piece }
-import ./ship { Place, Ship }
+import ./ship { Place, Ship, gates, is_fitted, latches_on_gates }
 
 pub const days_to_port = 12
 const spare_latches = 2
@@ -61,14 +61,44 @@ spec fn has_solved_with(days: [Day], pairing: Pairing) -> Bool {
 }
 
 pub fn Voyage.new(seed: Int, orders: [Order] = []) -> Voyage {
+  // Whatever the orders, the ship gains at most two latches, all on gates, and the rest are in
+  // hand.
+  claim latches_on_gates(result.ship) + result.spares == latches_on_gates(Ship(seed)) + 2
+  claim every place: Place {
+    place.is_gate() or result.ship.fastening(place) == Ship(seed).fastening(place)
+  }
+
   var voyage = Voyage { ship: Ship(seed), mind: Mind(seed) }
-  for order in orders { _ = voyage.obey(order) }
+  for order in orders {
+    invariant latches_on_gates(voyage.ship) + voyage.spares == latches_on_gates(Ship(seed)) + 2
+    invariant every place: Place {
+      place.is_gate() or voyage.ship.fastening(place) == Ship(seed).fastening(place)
+    }
+
+    _ = voyage.obey(order)
+  }
+
   voyage
 }
 
 // Returns false if the order makes no sense just now, such as a second dinner.
 pub fn Voyage.obey(edit self, order: Order) -> Bool {
   claim result or identical(self, old self)
+
+  // Only a spare changes the ship, and one can be fitted just where a gate has room, by day.
+  claim if result and order is :fit(place, latch) {
+    is_fitted(old @ship, @ship, place, latch) and @spares == old @spares - 1
+  } else {
+    @ship == old @ship and @spares == old @spares
+  }
+
+  claim if order is :fit(place, _) {
+    result
+      == (old @phase == :building
+        and old @spares > 0
+        and gates.has(place)
+        and old @ship.fastening(place).lower is none)
+  }
 
   match (@phase, order) {
     (:building, :serve(puzzle)) if not puzzle.layers.is_empty() => @serve(puzzle)
