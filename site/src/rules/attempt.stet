@@ -95,7 +95,7 @@ pub spec fn knows_all(mind: Mind, puzzle: Puzzle) -> Bool {
   }
 }
 
-spec fn has_worked(beats: [Beat], move: Move) -> Bool {
+pub spec fn has_worked(beats: [Beat], move: Move) -> Bool {
   any beat in beats {
     beat.step.act is :work(part, tried) and tried == move and beat.scene.undone.has(part)
   }
@@ -133,8 +133,9 @@ pub fn tackle(puzzle: Puzzle, edit mind: Mind, patience: Int) -> Attempt {
     dead_ends(result.beats) == max(patience, 0) and not knows_all(mind, puzzle)
   }
 
+  // It forgets no move, and gains just those that it has seen work.
   claim every move: Move {
-    if old mind.knows(move) { mind.knows(move) }
+    mind.knows(move) == (old mind.knows(move) or has_worked(result.beats, move))
   }
 
   var scene = Scene(puzzle)
@@ -144,11 +145,7 @@ pub fn tackle(puzzle: Puzzle, edit mind: Mind, patience: Int) -> Attempt {
     invariant mind == mind_after(old mind, beats)
     invariant is_true_record(beats, puzzle, old mind, patience)
     invariant every move: Move {
-      if mind.knows(move) { old mind.knows(move) or has_worked(beats, move) }
-    }
-
-    invariant every move: Move {
-      if old mind.knows(move) { mind.knows(move) }
+      mind.knows(move) == (old mind.knows(move) or has_worked(beats, move))
     }
 
     invariant every part in scene.undone {

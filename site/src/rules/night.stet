@@ -1,5 +1,5 @@
 // What the octopus gets up to once the lights are out.
-import ./attempt { Attempt, dead_ends, knows_all, tackle }
+import ./attempt { Attempt, dead_ends, has_worked, knows_all, tackle }
 import ./mind { Mind }
 import ./pieces { Move }
 import ./planner
@@ -23,6 +23,10 @@ pub spec fn wrong_guesses(visits: [Visit]) -> Int {
   visits.sum(visit => dead_ends(visit.attempt.beats))
 }
 
+pub spec fn has_worked_on(visits: [Visit], move: Move) -> Bool {
+  any visit in visits { has_worked(visit.attempt.beats, move) }
+}
+
 // `found` has the places that it opened on earlier nights. The crew shut everything each morning,
 // so every night starts from the tank.
 pub fn roam(ship: Ship, edit mind: Mind, found: [Place], restlessness: Int) -> List<Visit> {
@@ -35,11 +39,12 @@ pub fn roam(ship: Ship, edit mind: Mind, found: [Place], restlessness: Int) -> L
   // It makes no more wrong guesses in the whole night than its mood allows.
   claim wrong_guesses(result) <= max(restlessness, 0)
 
-  // It forgets nothing, and gets into a place only by moves that it knows by morning.
+  // It forgets no move, and gains just those that it has seen work.
   claim every move: Move {
-    if old mind.knows(move) { mind.knows(move) }
+    mind.knows(move) == (old mind.knows(move) or has_worked_on(result, move))
   }
 
+  // It gets into a place only by moves that it knows by morning.
   claim every visit in result {
     if visit.attempt.is_solved { knows_all(mind, visit.attempt.puzzle) }
   }
@@ -53,7 +58,7 @@ pub fn roam(ship: Ship, edit mind: Mind, found: [Place], restlessness: Int) -> L
     invariant every earlier in visits { earlier.attempt.puzzle == ship.puzzle(earlier.place) }
     invariant wrong_guesses(visits) <= min(restlessness - energy, max(restlessness, 0))
     invariant every move: Move {
-      if old mind.knows(move) { mind.knows(move) }
+      mind.knows(move) == (old mind.knows(move) or has_worked_on(visits, move))
     }
 
     invariant every earlier in visits { knows_all(mind, earlier.attempt.puzzle) }

@@ -1,10 +1,10 @@
 // The whole game. A voyage follows from its seed and the keeper's orders, and from nothing else.
 import json { Json }
-import ./attempt { Attempt, dead_ends, knows_all, tackle }
+import ./attempt { Attempt, dead_ends, has_worked, knows_all, tackle }
 import ./mind { Mind }
-import ./night { Visit, finds, roam, wrong_guesses }
+import ./night { Visit, finds, has_worked_on, roam, wrong_guesses }
 import ./novelty { Memory, Mood, Novelty, Pairing, has_pairing }
-import ./pieces { Latch, Piece }
+import ./pieces { Latch, Move, Piece }
 import ./puzzle { Flaw, Puzzle, has_piece }
 import ./ship { Place, Ship, gates, is_fitted, latches_on_gates }
 
@@ -35,6 +35,11 @@ pub type Voyage {
 }
   claim @days.size <= days_to_port
   claim if @phase == :building { @days.size < days_to_port } else { @days.size > 0 }
+  // It knows how to pull, and otherwise just the moves that have worked at a dinner or by night.
+  claim every move: Move {
+    @mind.knows(move) == (move == :pull or any day in @days { was_taught(day, move) })
+  }
+  claim if @phase == :dinner { @days[@days.size - 1].visits.is_empty() }
   // It remembers the pairings of just the dinners that it solved, and still knows all their moves.
   claim every pairing: Pairing { @memory.seen.has(pairing) == has_solved_with(@days, pairing) }
   claim every day in @days {
@@ -49,6 +54,10 @@ pub type Voyage {
   }
   // No night has more wrong guesses than that day's mood allows.
   claim every day in @days { wrong_guesses(day.visits) <= day.mood.restlessness }
+
+spec fn was_taught(day: Day, move: Move) -> Bool {
+  has_worked(day.dinner.beats, move) or has_worked_on(day.visits, move)
+}
 
 spec fn has_solved(days: [Day], puzzle: Puzzle) -> Bool {
   any day in days { day.dinner.is_solved and day.dinner.puzzle == puzzle }
