@@ -3,7 +3,7 @@ import ./mind { Lesson, Mind }
 import ./pieces { Move, Piece }
 import ./planner { has_guess, has_known_opening, is_fresh_guess, is_learned, is_wrong }
 import ./puzzle { Puzzle, has_piece }
-import ./scene { Scene, Step }
+import ./scene { Scene, Step, work_left }
 import ./solvable
 
 // A step, and how things stood after it. `plan` begins with the step, or is empty if the step was
@@ -138,7 +138,10 @@ pub fn tackle(puzzle: Puzzle, edit mind: Mind, patience: Int) -> Attempt {
     mind.knows(move) == (old mind.knows(move) or has_worked(result.beats, move))
   }
 
+  claim terminates
+
   var scene = Scene(puzzle)
+  spec var has_shifted_key = false
   var beats = List<Beat>()
   while not scene.holds(:crab) {
     invariant scene.puzzle == puzzle and scene == scene_after(puzzle, beats)
@@ -153,6 +156,8 @@ pub fn tackle(puzzle: Puzzle, edit mind: Mind, patience: Int) -> Attempt {
     }
 
     invariant dead_ends(beats) <= max(patience, 0)
+    invariant if has_shifted_key { planner.has_key_as_wanted(scene, mind) }
+    decreases (work_left(scene), max(patience, 0) - dead_ends(beats), Int(not has_shifted_key))
 
     (step, plan) = match planner.decide(scene, mind, beats.size, dead_ends(beats) < patience) {
       :follow(steps) => (steps[0], steps)
@@ -160,6 +165,7 @@ pub fn tackle(puzzle: Puzzle, edit mind: Mind, patience: Int) -> Attempt {
       :give_up => break
     }
 
+    spec has_shifted_key = planner.shifts_key(step)
     scene.apply(step)
     lesson = learn_from(step, puzzle, edit mind)
     beats.push(Beat { step, plan, lesson, scene, mind })

@@ -1,8 +1,8 @@
 // How the octopus chooses its next step.
 import ./mind { Mind }
 import ./pieces { Move }
-import ./puzzle { Part, arm_count }
-import ./scene { Act, Arm, Scene, Step }
+import ./puzzle { Part, Puzzle, arm_count }
+import ./scene { Act, Arm, Scene, Step, due_parts, work_left }
 
 pub type Decision = follow(plan: List<Step>) | experiment(Step) | give_up
 
@@ -79,6 +79,28 @@ pub spec fn is_fresh_guess(scene: Scene, mind: Mind, step: Step) -> Bool {
   }
 }
 
+// Whether the move that it means to make next is to unlock, if the key is in reach. That doesn't
+// depend on what the arms hold, so it never takes the key only to put it down again.
+pub spec fn wants_key(puzzle: Puzzle, parts: [Part], mind: Mind) -> Bool {
+  if parts.first_where(part => is_familiar(puzzle, mind, part)) is some(part) {
+    return puzzle.piece(part) == :padlock
+  }
+
+  parts.first() is some(first)
+    and puzzle.piece(first) is some(piece)
+    and mind.hunches(piece).first() == :unlock
+}
+
+spec fn is_familiar(puzzle: Puzzle, mind: Mind, part: Part) -> Bool {
+  puzzle.piece(part) is some(piece) and mind.known.has(piece.move)
+}
+
+pub spec fn has_key_as_wanted(scene: Scene, mind: Mind) -> Bool {
+  scene.holds(:key) == wants_key(scene.puzzle, due_parts(scene), mind)
+}
+
+pub spec fn shifts_key(step: Step) -> Bool { step.act is :take_key | :drop_key }
+
 // `turn` counts the steps so far, so that the free arms take turns.
 pub fn decide(scene: Scene, mind: Mind, turn: Size, has_patience: Bool) -> Decision {
   claim match result {
@@ -97,6 +119,17 @@ pub fn decide(scene: Scene, mind: Mind, turn: Size, has_patience: Bool) -> Decis
   claim (result is :experiment(_))
     == (not has_known_opening(scene, mind) and has_patience and has_guess(scene, mind))
 
+  claim terminates
+
+  // It takes the key only when it wants it, and puts it down only when it doesn't.
+  claim if has_key_as_wanted(scene, mind) {
+    match result {
+      :follow(steps) => not shifts_key(steps[0])
+      :experiment(step) => not shifts_key(step)
+      :give_up => true
+    }
+  }
+
   steps = plan(scene, mind, turn)
   if not steps.is_empty() { return :follow(steps) }
   if not has_patience { return :give_up }
@@ -108,7 +141,10 @@ pub fn plan(scene: Scene, mind: Mind, turn: Size) -> List<Step> {
   claim every step in result { is_learned(step, mind) }
   claim result.first() == next_known_step(scene, mind, turn)
 
+  claim terminates
+
   var imagined = copy scene
+  spec var has_shifted_key = false
   var steps = List<Step>()
   while next_known_step(imagined, mind, turn + steps.size) is some(step) {
     invariant if steps.is_empty() {
@@ -117,6 +153,10 @@ pub fn plan(scene: Scene, mind: Mind, turn: Size) -> List<Step> {
       steps.first() == next_known_step(scene, mind, turn)
     }
 
+    invariant if has_shifted_key { has_key_as_wanted(imagined, mind) }
+    decreases (work_left(imagined), Int(not has_shifted_key))
+
+    spec has_shifted_key = shifts_key(step)
     imagined.apply(step)
     steps.push(step)
   }
@@ -131,6 +171,8 @@ fn next_known_step(scene: Scene, mind: Mind, turn: Int) -> Step? {
   claim if result is some(step) {
     scene.allows(step) and is_learned(step, mind) and not is_wrong(scene, step)
   }
+
+  claim if result is some(step) and shifts_key(step) { not has_key_as_wanted(scene, mind) }
 
   if scene.holds(:crab) { return none }
   if scene.can_reach(scene.puzzle.layers.size) { return with_free_arm(scene, :take_crab, turn) }
@@ -150,6 +192,9 @@ fn next_known_step(scene: Scene, mind: Mind, turn: Int) -> Step? {
 fn next_experiment(scene: Scene, mind: Mind, turn: Int) -> Step? {
   claim (result is not none) == has_guess(scene, mind)
   claim if result is some(step) { scene.allows(step) and is_fresh_guess(scene, mind, step) }
+  claim if result is some(step) and shifts_key(step) {
+    has_known_opening(scene, mind) or not has_key_as_wanted(scene, mind)
+  }
 
   parts = scene.workable_parts()
   for index, part in parts {
@@ -158,8 +203,23 @@ fn next_experiment(scene: Scene, mind: Mind, turn: Int) -> Step? {
     }
 
     piece = scene.puzzle.piece(part) else continue
-    for move in mind.hunches(piece) {
-      if step_toward(scene, part, move, turn) is some(step) { return step }
+    hunches = mind.hunches(piece)
+    for rank, move in hunches {
+      invariant every earlier in 0..rank { not could_try(scene, part, hunches[earlier]) }
+
+      step = step_toward(scene, part, move, turn) else continue
+
+      // With the key in reach, any move could be tried, so this is its first hunch of all.
+      proof if shifts_key(step) {
+        prove every other: Move { could_try(scene, parts[0], other) }
+        prove scene.puzzle.piece(parts[0]) is some(first)
+          and could_guess(scene, mind, parts[0], first.move)
+        prove index == 0 and rank == 0
+        prove has_known_opening(scene, mind)
+          or every other in parts { not is_familiar(scene.puzzle, mind, other) }
+      }
+
+      return step
     }
   }
 

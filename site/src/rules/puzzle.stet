@@ -13,6 +13,11 @@ pub data Layer { vessel: Vessel, upper: Latch? = none, lower: Latch? = none }
 // Names one piece of a puzzle. Layer 0 is the outermost.
 pub data Part { layer: Int, slot: Slot }
 
+// Every part that a puzzle could have, from the outside in.
+pub const all_parts = List
+  .filled_by(max_layers, layer => layer)
+  .flat_map(layer => Slot.all.map(slot => Part { layer, slot }))
+
 // One key fits every padlock, and `key_depth` is how many vessels it lies inside.
 pub data Puzzle { layers: List<Layer>, key_depth: Int = 0 }
   where layers.size <= max_layers and 0 <= key_depth <= layers.size

@@ -1,7 +1,7 @@
 // A puzzle that's being taken apart. Every step of every arm goes through `Scene.apply`, by day and
 // by night, so the claims here hold whatever the octopus has in mind.
 import ./pieces { Move }
-import ./puzzle { Part, Puzzle, Slot, arm_count }
+import ./puzzle { Part, Puzzle, Slot, all_parts, arm_count }
 
 pub type Arm = Int where 0 <= it < arm_count
 
@@ -101,20 +101,14 @@ pub fn Scene.is_workable(self, part: Part) -> Bool {
     and not (part.slot == :cover and @is_latched(part.layer))
 }
 
+pub spec fn due_parts(scene: Scene) -> [Part] { all_parts.filter(part => scene.is_workable(part)) }
+
 // The pieces that an arm could get to work on now.
 pub fn Scene.workable_parts(self) -> List<Part> {
   claim every part: Part { result.has(part) == @is_workable(part) }
+  claim result == due_parts(self)
 
-  var parts = List<Part>()
-  for layer in 0..@puzzle.layers.size {
-    invariant every part: Part { parts.has(part) == (0 <= part.layer < layer) }
-
-    parts.push(Part { layer, slot: :upper })
-    parts.push(Part { layer, slot: :lower })
-    parts.push(Part { layer, slot: :cover })
-  }
-
-  parts.filter(part => @is_workable(part))
+  all_parts.filter(part => @is_workable(part))
 }
 
 // Twisting a jar's lid only spins the jar, unless another arm has hold of it.
@@ -144,6 +138,14 @@ spec fn depth_touched(puzzle: Puzzle, act: Act) -> Int {
     :work(part, _) => part.layer
     :take_crab => puzzle.layers.size
   }
+}
+
+// The pieces that are still fastened, and the arms that aren't yet tied up for good.
+pub spec fn work_left(scene: Scene) -> Int {
+  claim result >= 0
+
+  all_parts.count(part => scene.is_fastened(part))
+    + scene.arms.count(held => held is none or held == :key)
 }
 
 // Whether an act is the right move for this piece.
@@ -196,6 +198,15 @@ pub fn Scene.apply(edit self, step: Step) {
     }
   }
 
+  // Every step gets somewhere, unless it's a wrong move or only shifts the key.
+  claim if step.act is :take_key | :drop_key {
+    @undone == old @undone
+      and due_parts(self) == due_parts(old self)
+      and work_left(self) == work_left(old self)
+  } else {
+    identical(self, old self) or work_left(self) < work_left(old self)
+  }
+
   match step.act {
     :steady(layer) => @arms[step.arm] = :jar(layer)
     :take_key => @arms[step.arm] = :key
@@ -206,6 +217,14 @@ pub fn Scene.apply(edit self, step: Step) {
       if piece.move != move { return }
       @undone.push(part)
       if piece.springs_back { @arms[step.arm] = :part(part) }
+      proof if all_parts.find(part) is some(at) {
+        count_differs_at(
+          all_parts,
+          at,
+          other => @is_fastened(other),
+          other => (old self).is_fastened(other),
+        )
+      }
     }
   }
 }
