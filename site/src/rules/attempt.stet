@@ -1,8 +1,8 @@
 // One whole go at a puzzle, recorded so that the page can play it back.
-import ./mind { Lesson, Mind }
+import ./mind { Lesson, Mind, knows_all }
 import ./pieces { Move, Piece }
 import ./planner { has_guess, has_known_opening, is_fresh_guess, is_learned, is_wrong }
-import ./puzzle { Puzzle, has_piece }
+import ./puzzle { Puzzle }
 import ./scene { Scene, Step, work_left }
 import ./solvable
 
@@ -86,12 +86,6 @@ spec fn is_true_record(beats: [Beat], puzzle: Puzzle, first: Mind, patience: Int
     was_chosen(beat, scene, mind, turn, dead_ends(beats[..turn]) < patience)
       and is_plan_or_guess(beat, scene, mind)
       and is_outcome(beat, scene, mind)
-  }
-}
-
-pub spec fn knows_all(mind: Mind, puzzle: Puzzle) -> Bool {
-  every piece: Piece {
-    if has_piece(puzzle, puzzle.layers.size, piece) { mind.knows(piece.move) }
   }
 }
 

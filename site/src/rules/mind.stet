@@ -1,6 +1,7 @@
 // What the octopus has learned, and what it would think of trying next.
 import random
 import ./pieces { Move, Piece }
+import ./puzzle { Puzzle, has_piece }
 
 pub type Mind {
   pub readonly known: List<Move>,
@@ -24,6 +25,13 @@ pub fn Mind.new(seed: Int, known: List<Move> = [:pull]) -> Mind {
 }
 
 pub fn Mind.knows(self, move: Move) -> Bool { @known.has(move) }
+
+// Whether it knows the move for each of a puzzle's pieces.
+pub spec fn knows_all(mind: Mind, puzzle: Puzzle) -> Bool {
+  every piece: Piece {
+    if has_piece(puzzle, puzzle.layers.size, piece) { mind.knows(piece.move) }
+  }
+}
 
 // The moves that are still worth trying on a piece, with familiar ones first. This never looks at
 // which of them is right.

@@ -1,6 +1,6 @@
 // What the octopus gets up to once the lights are out.
-import ./attempt { Attempt, dead_ends, has_worked, knows_all, tackle }
-import ./mind { Mind }
+import ./attempt { Attempt, dead_ends, has_worked, tackle }
+import ./mind { Mind, knows_all }
 import ./pieces { Move }
 import ./planner
 import ./scene { Scene }
@@ -49,6 +49,8 @@ pub fn roam(ship: Ship, edit mind: Mind, found: [Place], restlessness: Int) -> L
     if visit.attempt.is_solved { knows_all(mind, visit.attempt.puzzle) }
   }
 
+  claim terminates
+
   var visits = List<Visit>()
   var opened = found.list()
   var energy = restlessness, room = 0
@@ -62,6 +64,11 @@ pub fn roam(ship: Ship, edit mind: Mind, found: [Place], restlessness: Int) -> L
     }
 
     invariant every earlier in visits { knows_all(mind, earlier.attempt.puzzle) }
+    invariant every gate in 0..room {
+      opened.has(gates[gate]) and knows_all(mind, ship.puzzle(gates[gate]))
+    }
+
+    decreases (energy, gates.size - room)
 
     goal = choose_goal(ship, mind, opened)
     place = if goal.room > room { gates[room] } else { goal }
@@ -95,6 +102,11 @@ fn Visit.cost(self) -> Int {
 // It makes for the sea if it has a plan for the next gate. Failing that, any new diversion that it
 // has a plan for will do. With no plan for either, it goes to experiment on that gate.
 fn choose_goal(ship: Ship, mind: Mind, opened: [Place]) -> Place {
+  // It goes back to an old place only on the way to the sea.
+  claim not opened.has(result)
+    or result == :scupper
+    or (result.is_gate() and not knows_all(mind, ship.puzzle(result)))
+
   planned = Place.all.filter(place => has_plan(ship, mind, place))
   next_gate = gates.first_where(gate => not (opened.has(gate) and planned.has(gate))) else :scupper
   if planned.has(next_gate) { return next_gate }
@@ -104,5 +116,7 @@ fn choose_goal(ship: Ship, mind: Mind, opened: [Place]) -> Place {
 }
 
 fn has_plan(ship: Ship, mind: Mind, place: Place) -> Bool {
+  claim if knows_all(mind, ship.puzzle(place)) { result }
+
   planner.reaches_crab(planner.plan(Scene(ship.puzzle(place)), mind, 0))
 }

@@ -1,8 +1,9 @@
 // How the octopus chooses its next step.
-import ./mind { Mind }
+import ./mind { Mind, knows_all }
 import ./pieces { Move }
 import ./puzzle { Part, Puzzle, arm_count }
 import ./scene { Act, Arm, Scene, Step, due_parts, work_left }
+import ./solvable
 
 pub type Decision = follow(plan: List<Step>) | experiment(Step) | give_up
 
@@ -143,6 +144,11 @@ pub fn plan(scene: Scene, mind: Mind, turn: Size) -> List<Step> {
 
   claim terminates
 
+  // A plan goes all the way if the puzzle can be solved and every move is known.
+  claim if scene.puzzle.flaw() is none and knows_all(mind, scene.puzzle) {
+    scene.holds(:crab) or reaches_crab(result)
+  }
+
   var imagined = copy scene
   spec var has_shifted_key = false
   var steps = List<Step>()
@@ -153,12 +159,18 @@ pub fn plan(scene: Scene, mind: Mind, turn: Size) -> List<Step> {
       steps.first() == next_known_step(scene, mind, turn)
     }
 
+    invariant imagined.puzzle == scene.puzzle
+    invariant if imagined.holds(:crab) { scene.holds(:crab) or reaches_crab(steps) }
     invariant if has_shifted_key { has_key_as_wanted(imagined, mind) }
     decreases (work_left(imagined), Int(not has_shifted_key))
 
     spec has_shifted_key = shifts_key(step)
     imagined.apply(step)
     steps.push(step)
+  }
+
+  proof if scene.puzzle.flaw() is none and not imagined.holds(:crab) {
+    solvable.no_flaw_leaves_a_way(imagined)
   }
 
   steps

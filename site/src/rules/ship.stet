@@ -53,7 +53,11 @@ fn Ship.deal_latches(edit self, places: [Place], edit rng: random.Rng) {
 pub fn Ship.fastening(self, place: Place) -> Layer { @fastenings[Int(place)] }
 
 // A place is opened by the same rules as a dinner. The crew leave each key beside its padlock.
-pub fn Ship.puzzle(self, place: Place) -> Puzzle { Puzzle { layers: [@fastening(place)] } }
+pub fn Ship.puzzle(self, place: Place) -> Puzzle {
+  claim result.layers == [@fastening(place)] and result.flaw() is none
+
+  Puzzle { layers: [@fastening(place)] }
+}
 
 pub fn Ship.moves_to_the_sea(self) -> List<Move> {
   in_the_way = gates.flat_map(gate => @fastening(gate).pieces())

@@ -1,7 +1,7 @@
 // The whole game. A voyage follows from its seed and the keeper's orders, and from nothing else.
 import json { Json }
-import ./attempt { Attempt, dead_ends, has_worked, knows_all, tackle }
-import ./mind { Mind }
+import ./attempt { Attempt, dead_ends, has_worked, tackle }
+import ./mind { Mind, knows_all }
 import ./night { Visit, finds, has_worked_on, roam, wrong_guesses }
 import ./novelty { Memory, Mood, Novelty, Pairing, has_pairing }
 import ./pieces { Latch, Move, Piece }
@@ -92,6 +92,8 @@ pub fn Voyage.new(seed: Int, orders: [Order] = []) -> Voyage {
 
 // Returns false if the order makes no sense just now, such as a second dinner.
 pub fn Voyage.obey(edit self, order: Order) -> Bool {
+  claim terminates
+  claim never panics
   claim result or identical(self, old self)
 
   // Only a spare changes the ship, and one can be fitted just where a gate has room, by day.
