@@ -1,7 +1,8 @@
 // One whole go at a puzzle, recorded so that the page can play it back.
 import ./mind { Lesson, Mind, knows_all }
+import ./options { has_guess, has_known_opening, is_fresh_guess, is_learned, is_wrong }
 import ./pieces { Move, Piece }
-import ./planner { has_guess, has_known_opening, is_fresh_guess, is_learned, is_wrong }
+import ./planner
 import ./puzzle { Puzzle }
 import ./scene { Scene, Step, work_left }
 import ./solvable
@@ -135,8 +136,8 @@ pub fn tackle(puzzle: Puzzle, edit mind: Mind, patience: Int) -> Attempt {
   claim terminates
 
   var scene = Scene(puzzle)
-  spec var has_shifted_key = false
   var beats = List<Beat>()
+  spec var has_shifted_key = false
   while not scene.holds(:crab) {
     invariant scene.puzzle == puzzle and scene == scene_after(puzzle, beats)
     invariant mind == mind_after(old mind, beats)
@@ -150,7 +151,9 @@ pub fn tackle(puzzle: Puzzle, edit mind: Mind, patience: Int) -> Attempt {
     }
 
     invariant dead_ends(beats) <= max(patience, 0)
-    invariant if has_shifted_key { planner.has_key_as_wanted(scene, mind) }
+
+    // Each step gets somewhere or spends patience, or else shifts the key, but never twice running.
+    invariant if has_shifted_key { options.has_key_as_wanted(scene, mind) }
     decreases (work_left(scene), max(patience, 0) - dead_ends(beats), Int(not has_shifted_key))
 
     (step, plan) = match planner.decide(scene, mind, beats.size, dead_ends(beats) < patience) {
@@ -159,7 +162,7 @@ pub fn tackle(puzzle: Puzzle, edit mind: Mind, patience: Int) -> Attempt {
       :give_up => break
     }
 
-    spec has_shifted_key = planner.shifts_key(step)
+    spec has_shifted_key = options.shifts_key(step)
     scene.apply(step)
     lesson = learn_from(step, puzzle, edit mind)
     beats.push(Beat { step, plan, lesson, scene, mind })

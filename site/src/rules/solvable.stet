@@ -1,6 +1,6 @@
 // Proofs that a puzzle can be solved just when `Puzzle.flaw` finds nothing wrong with it.
+import ./options { could_take_crab, could_try, has_spare_arm }
 import ./pieces { Piece }
-import ./planner { could_take_crab, could_try, has_spare_arm }
 import ./puzzle { Part, has_piece, kept_parts }
 import ./scene { Scene, Thing }
 
