@@ -23,6 +23,11 @@ pub fn clue(night: [Visit], index: Size) -> Text {
   // The keeper is never sent after marks that aren't there.
   claim if result.ends_with("lead on.") { night.get(index + 1) is not none }
 
+  // At a place that it has opened again, they lead on whenever there's more to see.
+  claim if night.get(index) is some(seen) and seen.attempt.is_solved and not seen.is_first_time {
+    result.ends_with("lead on.") == (index + 1 < night.size)
+  }
+
   visit = night[index]
   if not visit.attempt.is_solved { return setback(visit) }
   if visit.is_first_time { return first_time(visit.place) }

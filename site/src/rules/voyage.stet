@@ -96,19 +96,22 @@ pub fn Voyage.obey(edit self, order: Order) -> Bool {
   claim never panics
   claim result or identical(self, old self)
 
-  // Only a spare changes the ship, and one can be fitted just where a gate has room, by day.
+  // Only a spare changes the ship, and only fitting one uses it up.
   claim if result and order is :fit(place, latch) {
     is_fitted(old @ship, @ship, place, latch) and @spares == old @spares - 1
   } else {
     @ship == old @ship and @spares == old @spares
   }
 
-  claim if order is :fit(place, _) {
-    result
-      == (old @phase == :building
-        and old @spares > 0
-        and gates.has(place)
-        and old @ship.fastening(place).lower is none)
+  // An order is obeyed just when it's in turn.
+  claim result == match order {
+    :serve(puzzle) => old @phase == :building and puzzle.layers.size > 0
+    :lights_out => old @phase == :dinner
+    :next_day => old @phase == :morning
+    :fit(place, _) => old @phase == :building
+      and old @spares > 0
+      and gates.has(place)
+      and old @ship.fastening(place).lower is none
   }
 
   match (@phase, order) {
