@@ -51,6 +51,7 @@ test "the panel shows what each arm holds" {
     "1 is free", "2 is free", "3 holds the jar", "4 is free", "5 holds the crab", "6 is free",
     "7 is free", "8 is free",
   ]
+  expect tab.texts(css(".arms .active")) == ["5 holds the crab"]
 }
 
 test "an impossible puzzle ends in a sulk" {

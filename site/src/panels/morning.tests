@@ -52,7 +52,9 @@ fn sail_with_a_hooked_lid() -> BrowserTab {
 test "the marks go no farther when a spare latch took the whole night" {
   tab = sail_with_a_hooked_lid()
   serve_and_sleep(tab)
+  expect tab.count(css(".at-tank_lid .is-hook:not(.undone)")) == 1
   follow_the_marks(tab)
+  expect tab.count(css(".at-tank_lid .is-hook.undone")) == 1
   expect tab.texts(css(".clues h3")) == ["Tank lid"] and tab.is_visible("The trail ends here.")
   expect tab.texts(css(".clues p"))
     == ["Opened again, spare latch and all. The marks go no farther.", "It taught itself to lift."]
