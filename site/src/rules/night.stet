@@ -57,13 +57,7 @@ pub fn roam(ship: Ship, edit mind: Mind, found: [Place], restlessness: Int) -> L
   while energy > 0 and room < gates.size {
     invariant room >= 0 and every reached in 0..=room { leads_into(visits, reached) }
     invariant every index, earlier in visits { leads_into(visits[..index], earlier.place.room) }
-    invariant every earlier in visits { earlier.attempt.puzzle == ship.puzzle(earlier.place) }
     invariant wrong_guesses(visits) <= min(restlessness - energy, max(restlessness, 0))
-    invariant every move: Move {
-      mind.knows(move) == (old mind.knows(move) or has_worked_on(visits, move))
-    }
-
-    invariant every earlier in visits { knows_all(mind, earlier.attempt.puzzle) }
     invariant every gate in 0..room {
       opened.has(gates[gate]) and knows_all(mind, ship.puzzle(gates[gate]))
     }

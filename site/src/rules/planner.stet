@@ -67,7 +67,6 @@ pub fn plan(scene: Scene, mind: Mind, turn: Size) -> List<Step> {
       steps.first() == next_known_step(scene, mind, turn)
     }
 
-    invariant imagined.puzzle == scene.puzzle
     invariant if imagined.holds(:crab) { scene.holds(:crab) or reaches_crab(steps) }
     invariant if has_shifted_key { has_key_as_wanted(imagined, mind) }
     decreases (work_left(imagined), Int(not has_shifted_key))

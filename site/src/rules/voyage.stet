@@ -4,8 +4,8 @@ import ./attempt { Attempt, dead_ends, has_worked, tackle }
 import ./mind { Mind, knows_all }
 import ./night { Visit, finds, has_worked_on, roam, wrong_guesses }
 import ./novelty { Memory, Mood, Novelty, Pairing, has_pairing }
-import ./pieces { Latch, Move, Piece }
-import ./puzzle { Flaw, Puzzle, has_piece }
+import ./pieces { Latch, Move }
+import ./puzzle { Flaw, Puzzle }
 import ./ship { Place, Ship, gates, is_fitted, latches_on_gates }
 
 pub const days_to_port = 12
@@ -202,18 +202,7 @@ pub fn Voyage.novelty(self, puzzle: Puzzle) -> Novelty {
 
   claim if has_solved(@days, puzzle) { result.moves.is_empty() and result.pairings.is_empty() }
 
-  fresh = @memory.novelty(puzzle, @mind.known)
-  proof if fresh.moves.first() is some(move) {
-    if Piece.all.first_where(piece => piece.move == move) is some(piece) {
-      prove has_piece(puzzle, puzzle.layers.size, piece) and not @mind.knows(piece.move)
-    }
-  }
-
-  proof if fresh.pairings.first() is some(pairing) {
-    prove has_pairing(puzzle, pairing) and not has_solved_with(@days, pairing)
-  }
-
-  fresh
+  @memory.novelty(puzzle, @mind.known)
 }
 
 pub fn Voyage.warnings(self, puzzle: Puzzle) -> List<Warning> {
