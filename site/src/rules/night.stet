@@ -13,7 +13,7 @@ const cost_of_a_find = 3
 pub data Visit { place: Place, attempt: Attempt, is_first_time: Bool }
 
 // Whether one of these visits opened the gate into this room.
-spec fn leads_into(visits: [Visit], room: Int) -> Bool {
+pub spec fn leads_into(visits: [Visit], room: Int) -> Bool {
   room == 0 or any visit in visits {
     visit.place.is_gate() and visit.place.room == room - 1 and visit.attempt.is_solved
   }

@@ -2,7 +2,7 @@
 import json { Json }
 import ./attempt { Attempt, dead_ends, has_worked, tackle }
 import ./mind { Mind, knows_all }
-import ./night { Visit, finds, has_worked_on, roam, wrong_guesses }
+import ./night { Visit, finds, has_worked_on, leads_into, roam, wrong_guesses }
 import ./novelty { Memory, Mood, Novelty, Pairing, has_pairing }
 import ./pieces { Latch, Move }
 import ./puzzle { Flaw, Puzzle }
@@ -114,6 +114,15 @@ pub fn Voyage.obey(edit self, order: Order) -> Bool {
       and old @ship.fastening(place).lower is none
   }
 
+  // The dinner is the one that was ordered, and the night is spent on this ship, a room at a time.
+  claim if result and order is :serve(puzzle) { @days.last()?.dinner.puzzle == puzzle }
+  claim if result and order == :lights_out {
+    @days.last() is some(day) and every index, visit in day.visits {
+      visit.attempt.puzzle == @ship.puzzle(visit.place)
+        and leads_into(day.visits[..index], visit.place.room)
+    }
+  }
+
   match (@phase, order) {
     (:building, :serve(puzzle)) if not puzzle.layers.is_empty() => @serve(puzzle)
     (:building, :fit(place, latch)) if @can_fit(place) => {
@@ -208,6 +217,8 @@ pub fn Voyage.novelty(self, puzzle: Puzzle) -> Novelty {
 pub fn Voyage.warnings(self, puzzle: Puzzle) -> List<Warning> {
   claim every flaw: Flaw { result.has(:flaw(flaw)) == (puzzle.flaw() == flaw) }
   claim result.has(:lot_to_learn) == (@novelty(puzzle).moves.size > 1)
+  claim terminates
+  claim never panics
 
   var warnings = List<Warning>()
   if puzzle.flaw() is some(flaw) { warnings.push(:flaw(flaw)) }
