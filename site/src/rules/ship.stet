@@ -86,6 +86,7 @@ pub spec fn latches_on_gates(ship: Ship) -> Int { gates.sum(gate => latches_at(s
 pub fn Ship.fit(edit self, place: Place, latch: Latch) -> Bool {
   claim result == old @has_room_for_latch(place)
   claim if result { is_fitted(old self, self, place, latch) } else { identical(self, old self) }
+  claim if result and place.is_gate() { latches_on_gates(self) == latches_on_gates(old self) + 1 }
 
   if not @has_room_for_latch(place) { return false }
   edit layer = @fastenings[Int(place)]

@@ -103,6 +103,8 @@ pub fn Voyage.obey(edit self, order: Order) -> Bool {
     @ship == old @ship and @spares == old @spares
   }
 
+  claim latches_on_gates(@ship) + @spares == latches_on_gates(old @ship) + old @spares
+
   // An order is obeyed just when it's in turn.
   claim result == match order {
     :serve(puzzle) => old @phase == :building and puzzle.layers.size > 0
