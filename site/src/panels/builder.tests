@@ -69,3 +69,12 @@ test "a half-built puzzle survives a reload" {
   expect tab.attribute(css(".tank"), "aria-label")
     == "Inkling’s tank, with a crab in a plugged flask with a hook, in a sliding box, in a flap tube"
 }
+
+test "on a phone, a latch that has the keyboard's focus isn't hidden by the button" {
+  tab = set_sail()
+  tab.click("Wrap it in a screw jar")
+  tab.resize(390, 800)
+  tab.focus("How to play")
+  while not tab.is_focused("Upper latch of vessel 3") { tab.press("tab") }
+  expect not tab.bounding_box(css(":focus")).overlaps(tab.bounding_box("Lower it into the tank"))
+}
