@@ -1,0 +1,66 @@
+// What has to be in sight, on screens that are too small for the whole panel.
+import json
+import random
+import test_tabs { BrowserTab, css }
+import ./playing { follow_the_marks, set_sail }
+import ./rules/draft { Draft, Row }
+import ./rules/samples { random_puzzle }
+
+with test_tabs
+
+const screens = [(360, 640), (390, 800), (800, 360), (1280, 480)]
+
+fn fill_bench(tab: BrowserTab, edit rng: random.Rng) {
+  puzzle = random_puzzle(edit rng)
+  rows = List.filled_by(puzzle.layers.size, id => Row { id, layer: puzzle.layers[id] })
+  tab.store(:local, "bench", json.encode(Draft { rows, key_depth: puzzle.key_depth }))
+}
+
+test "the whole forecast comes before the button that serves the dinner" {
+  set_time_limit(120s)
+  var rng = random.new(1)
+  tab = set_sail(dinners: ["box flask"])
+  for (width, height) in screens {
+    tab.resize(width, height)
+    for _ in 0..3 {
+      fill_bench(tab, edit rng)
+      tab.scroll_by(css(".page"), 0.0, -5000.0)
+      for _ in 0..4 {
+        button = tab.bounding_box("Lower it into the tank")
+        lines = tab.bounding_boxes(css(".tally li, .caution"))
+        expect lines.all(line => line.y + line.height <= button.y)
+        tab.scroll_by(css(".page"), 0.0, 200.0)
+      }
+    }
+  }
+}
+
+// Tabs from the top of the page down to the button that moves the day along.
+fn expect_focus_in_sight(tab: BrowserTab) {
+  tab.scroll_by(css(".page"), 0.0, -5000.0)
+  tab.focus("New voyage")
+  loop {
+    tab.press("tab")
+    if tab.is_focused(css(".onward")) { return }
+    focused = tab.bounding_box(css(":focus"))
+    expect not tab.bounding_boxes(css(".onward, .caution")).any(other => other.overlaps(focused))
+  }
+}
+
+test "nothing covers the control that has the keyboard's focus, at any time of day" {
+  set_time_limit(120s)
+  var rng = random.new(2)
+  tab = set_sail(dinners: ["box flask"])
+  for (width, height) in screens {
+    tab.resize(width, height)
+    fill_bench(tab, edit rng)
+    expect_focus_in_sight(tab)
+    tab.click("Lower it into the tank")
+    tab.click("Skip to the end")
+    expect_focus_in_sight(tab)
+    tab.click("Turn out the lights")
+    follow_the_marks(tab)
+    expect_focus_in_sight(tab)
+    tab.click(css(".onward"))
+  }
+}
