@@ -52,16 +52,17 @@ main {
 }
 .tile h3 { margin: 0; font-size: 0.9rem; }
 
-/* The button that moves the day along stays in sight, however long its panel is. */
-.panel > .onward, .tray {
+/* The button that moves the day along. A pinned one stays in sight, however long its panel is. */
+.onward { min-height: 2.9rem; font-size: 1rem; }
+.pinned {
   position: sticky;
   bottom: 0.6rem;
   margin-top: auto;
   box-shadow: 0 0.25rem 0 0.5rem #faf3e3;
 }
 
-.tray { display: grid; background: #faf3e3; }
-.onward { min-height: 2.9rem; font-size: 1rem; }
+/* Whatever gets the focus is scrolled clear of that button. */
+.panel:has(.pinned) :not(.pinned) { scroll-margin-bottom: 4.5rem; }
 
 .mood-delighted { --mood: #ff7d8c; }
 .mood-amused { --mood: #fba24f; }

@@ -9,7 +9,7 @@ import ../rules/draft { Row }
 import ../rules/pieces { Piece, latches, vessels }
 import ../rules/puzzle { Slot }
 import ../words { capitalized }
-import ./forecast { Forecast, Warnings }
+import ./forecast { Forecast }
 
 pub view Builder() {
   <h2>"Build today’s dinner"</h2>
@@ -51,17 +51,14 @@ pub view Builder() {
     <Forecast puzzle={bench.built}/>
   }
 
-  // The warnings stick to the foot of the screen with the button, so that it's never seen first.
-  <div class="tray">
-    <Warnings puzzle={bench.built}/>
-    <button
-      class="primary onward"
-      disabled={bench.built.layers.is_empty()}
-      on.click={game.give(:serve(bench.built))}
-    >
-      "Lower it into the tank"
-    </button>
-  </div>
+  // A dinner is final, so this button isn't pinned, and is never seen before the forecast.
+  <button
+    class="primary onward"
+    disabled={bench.built.layers.is_empty()}
+    on.click={game.give(:serve(bench.built))}
+  >
+    "Lower it into the tank"
+  </button>
 }
 
 table hint(piece: Piece) -> Str {

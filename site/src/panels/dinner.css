@@ -16,6 +16,7 @@ li { margin: 0; }
 .steps {
   flex: 1 1 auto;
   height: 12rem;
+  max-height: calc(100dvh - 6rem);  /* It has to fit on the screen with the pinned button. */
   overflow-y: auto;
   border-top: 1px solid #cdbf9f;
   font-size: 0.85rem;

@@ -39,7 +39,7 @@ pub view Dinner(day: Day) {
     }
     <Steps beats={day.dinner.beats}/>
     <div class="row"><button class="small" on.click={game.rewind()}>"Watch again"</button></div>
-    <button class="primary onward" autofocus on.click={game.give(:lights_out)}>
+    <button class="primary onward pinned" autofocus on.click={game.give(:lights_out)}>
       "Turn out the lights"
     </button>
   }

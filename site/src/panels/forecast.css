@@ -26,6 +26,5 @@
   font-size: 0.82rem;
 }
 
-.warnings .caution { margin-bottom: 0.4rem; }
 .risk { background: #f9d9cd; color: #7d2410; }
 .idea { background: #d9ecdd; color: #1c4d33; }

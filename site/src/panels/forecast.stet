@@ -9,6 +9,7 @@ import ../words { capitalized, listed, pairing_name }
 
 pub view Forecast(puzzle: Puzzle) {
   live fresh = game.now.novelty(puzzle)
+  live warnings = game.now.warnings(puzzle)
 
   <div class="forecast" aria-live="polite">
     if puzzle.flaw() is none {
@@ -20,14 +21,6 @@ pub view Forecast(puzzle: Puzzle) {
     }
     <Risks moves={@fresh.moves}/>
     if @fresh.points() < amused_from { <Ideas counted={@fresh.pairings}/> }
-  </div>
-}
-
-// Why the octopus won't, or might not, get in.
-pub view Warnings(puzzle: Puzzle) {
-  live warnings = game.now.warnings(puzzle)
-
-  <div class="warnings" aria-live="polite">
     for index, warning in @warnings key index {
       <p class="caution">{wording(warning, puzzle)}</p>
     }

@@ -74,8 +74,8 @@ test "the warning follows the workbench, and looking at it teaches Inkling nothi
   }
 }
 
-// Scrolls down to the button that serves the dinner. For as long as that's coming into view or is
-// stuck to the foot of the screen, each warning has to be on the screen too, and clear of it.
+// Scrolls down to the button that serves the dinner. For as long as that's near the foot of the
+// screen, each warning has to be on the screen too, and clear of it.
 fn expect_warnings_beside_button(tab: BrowserTab, width: Int, height: Int, count: Int) {
   tab.resize(width, height)
   tab.scroll_by(css("h1"), 0.0, -5000.0)

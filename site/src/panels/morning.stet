@@ -49,7 +49,7 @@ pub view Morning(visits: [Visit]) {
     <button class="follow" autofocus on.click={game.advance()}>"Follow the marks"</button>
   } else {
     <p class="muted">"The trail ends here."</p>
-    <button class="primary onward" autofocus on.click={game.give(:next_day)}>
+    <button class="primary onward pinned" autofocus on.click={game.give(:next_day)}>
       if game.now.ending() is none {
         "Start day {game.now.day_number() + 1}"
       } else {
