@@ -102,3 +102,12 @@ test "the key is drawn in an arm once it's taken, and the padlock opens a step l
   tab.click("One step")
   expect tab.count(css(".tank .is-padlock.undone")) == 1
 }
+
+test "a key that's meant for the notebook doesn't turn out the lights" {
+  tab = set_sail()
+  tab.click("Lower it into the tank")
+  tab.focus("Repertoire")
+  wait(6s)
+  tab.press("enter")
+  expect tab.texts(css(".panel h2")) == ["Inkling is delighted"]
+}
