@@ -111,3 +111,27 @@ test "a key that's meant for the notebook doesn't turn out the lights" {
   tab.press("enter")
   expect tab.texts(css(".panel h2")) == ["Inkling is delighted"]
 }
+
+test "the end of a dinner leaves the focus on any control that's still there" {
+  tab = set_sail()
+  tab.click("Lower it into the tank")
+  control = each("How to play", "New voyage", "Repertoire")
+  tab.focus(control)
+  wait(6s)
+  expect tab.is_visible("Inkling is delighted") and tab.is_focused(control)
+}
+
+test "the end of a dinner hands the focus on from its own controls, each time that it's watched" {
+  tab = set_sail()
+  tab.click("Lower it into the tank")
+  for control in ["Pause", "One step", "Skip to the end", "Steps so far"] {
+    tab.focus("Repertoire")
+    tab.focus(control)
+    wait(6s)
+    expect tab.is_focused("Turn out the lights")
+    tab.click("Watch again")
+  }
+
+  wait(6s)
+  expect tab.is_focused("Turn out the lights")
+}
