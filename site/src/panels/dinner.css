@@ -1,6 +1,8 @@
 ol { margin: 0; padding: 0; list-style: none; }
 li { margin: 0; }
 
+.commentary { display: contents; }
+
 .arms { display: grid; grid-template-columns: repeat(8, 1fr); gap: 0.15rem; }
 .arms li {
   display: grid;

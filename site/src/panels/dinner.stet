@@ -8,29 +8,34 @@ import ../words
 import ./forecast { Tally }
 
 pub view Dinner(day: Day) {
+  // A dinner ends by itself, so its verdict takes the focus only if the commentary had it.
+  var has_focus = true
+
   if game.beat is some(beat) {
     so_far = day.dinner.beats[..game.position + 1]
-    <h2>"Inkling gets to work"</h2>
-    <div class="row">
-      <button class="small" autofocus on.click={game.set_paused(not game.is_paused)}>
-        if game.is_paused { "Play" } else { "Pause" }
-      </button>
-      <button
-        class="small"
-        on.click={
-          game.set_paused(true)
-          game.advance()
-        }
-      >
-        "One step"
-      </button>
-      <button class="small" on.click={game.skip()}>"Skip to the end"</button>
+    <div class="commentary" on.focusin={@has_focus = true} on.focusout={@has_focus = false}>
+      <h2>"Inkling gets to work"</h2>
+      <div class="row">
+        <button class="small" autofocus on.click={game.set_paused(not game.is_paused)}>
+          if game.is_paused { "Play" } else { "Pause" }
+        </button>
+        <button
+          class="small"
+          on.click={
+            game.set_paused(true)
+            game.advance()
+          }
+        >
+          "One step"
+        </button>
+        <button class="small" on.click={game.skip()}>"Skip to the end"</button>
+      </div>
+      <Arms scene={beat.scene} active={beat.step.arm}/>
+      <p class="patience">
+        "Wrong guesses: {dead_ends(so_far)} of the {game.told.patience()} that it will put up with"
+      </p>
+      <Steps beats={so_far}/>
     </div>
-    <Arms scene={beat.scene} active={beat.step.arm}/>
-    <p class="patience">
-      "Wrong guesses: {dead_ends(so_far)} of the {game.told.patience()} that it will put up with"
-    </p>
-    <Steps beats={so_far}/>
   } else {
     <h2>"Inkling is {day.mood.name}"</h2>
     <p role="status">{words.verdict(day)}</p>
@@ -39,7 +44,7 @@ pub view Dinner(day: Day) {
     }
     <Steps beats={day.dinner.beats}/>
     <div class="row"><button class="small" on.click={game.rewind()}>"Watch again"</button></div>
-    <button class="primary onward pinned" autofocus on.click={game.give(:lights_out)}>
+    <button class="primary onward pinned" autofocus={@has_focus} on.click={game.give(:lights_out)}>
       "Turn out the lights"
     </button>
   }
