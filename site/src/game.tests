@@ -1,4 +1,5 @@
 import test_tabs { BrowserTab, css, open_tab }
+import ./playing { follow_the_marks }
 
 with test_tabs
 
@@ -12,4 +13,43 @@ test "a reload before the first dinner keeps the ship that the puzzle was built 
     tab.reload()
     expect route(tab) == dealt
   }
+}
+
+// What the page shows of the voyage and the workbench, once any story has been told.
+fn standing(tab: BrowserTab) -> List<Text> {
+  if tab.is_visible("Skip to the end") { tab.click("Skip to the end") }
+  follow_the_marks(tab)
+  tab.texts(css(".gauge, .panel, .route, .repertoire"))
+}
+
+test "from the first visit on, a reload or a new tab shows the same voyage" {
+  set_time_limit(120s)
+  tab = open_tab("/")
+  presses: List<List<Text>> = [
+    [],
+    ["Wrap it in a screw jar"],
+    ["Add a latch to the tank lid", "Fit a knot"],
+    ["Lower it into the tank"],
+    ["Turn out the lights"],
+    ["Start day 2"],
+    ["New voyage", "Start over"],
+  ]
+
+  for buttons in presses {
+    tab.set_frame_rate(2)
+    for button in buttons { tab.click(button) }
+    shown = standing(tab)
+    other = open_tab("/")
+    expect standing(other) == shown
+    other.close()
+    tab.reload()
+    expect standing(tab) == shown
+  }
+}
+
+test "opening the page doesn't overwrite a save that it can't read" {
+  tab = open_tab("/")
+  tab.store(:local, "voyage", "from another version")
+  tab.reload()
+  expect tab.is_visible("Day 1 of 12") and tab.stored(:local, "voyage") == "from another version"
 }
