@@ -13,6 +13,12 @@ const seed_count = 1_000_000
 var first_seed = Random.below(seed_count)
 live save = storage.slot("voyage", Save { seed: @first_seed }, on.outside_change: rewind())
 
+// The first ship is saved as soon as it's shown, or a reload would deal another. A save that can't
+// be read may be from another version, so that's left until the keeper gives an order.
+task save_first_ship {
+  if @save.found is none and not @save.is_unreadable { @save.set(@save.value) }
+}
+
 pub live now = Voyage(@save.value.seed, orders: @save.value.orders)
 pub live today = @now.days.last()
 
