@@ -1,5 +1,5 @@
 import test_tabs { BrowserTab, css, open_tab }
-import ./playing { follow_the_marks }
+import ./playing { follow_the_marks, orders_for, save_text, set_sail }
 
 with test_tabs
 
@@ -52,4 +52,13 @@ test "opening the page doesn't overwrite a save that it can't read" {
   tab.store(:local, "voyage", "from another version")
   tab.reload()
   expect tab.is_visible("Day 1 of 12") and tab.stored(:local, "voyage") == "from another version"
+}
+
+test "a tab that's a day behind doesn't serve a dinner on yesterday's forecast" {
+  tab = set_sail()
+  tab.store(:local, "voyage", save_text(1, orders_for(["box flask"])), is_heard: false)
+  expect tab.has_text(css(".total"), "If it gets in: delighted")
+  tab.click("Lower it into the tank")
+  expect tab.texts(css(".panel h2")) == ["Build today’s dinner"] and tab.is_visible("Day 2 of 12")
+  expect tab.has_text(css(".total"), "If it gets in: bored")
 }

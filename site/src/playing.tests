@@ -5,9 +5,8 @@ import ./rules/pieces { Latch, Piece, Vessel }
 import ./rules/puzzle { Layer, Puzzle }
 import ./rules/voyage { Order }
 
-// Opens the page on a known voyage, since the seed decides the ship's latches and the hunches.
 // Each of `dinners` is a day gone by, with its layers from the outside in, as in "box+hook flask".
-pub fn set_sail(dinners: [Str] = [], seed: Int = 1) -> BrowserTab {
+pub fn orders_for(dinners: [Str]) -> List<Order> {
   var orders = List<Order>()
   for dinner in dinners {
     orders.extend([
@@ -17,9 +16,18 @@ pub fn set_sail(dinners: [Str] = [], seed: Int = 1) -> BrowserTab {
     ])
   }
 
+  orders
+}
+
+pub fn save_text(seed: Int, orders: [Order]) -> Text {
+  "\{\"seed\": {seed}, \"orders\": {json.encode(orders.list())}}"
+}
+
+// Opens the page on a known voyage, since the seed decides the ship's latches and the hunches.
+pub fn set_sail(dinners: [Str] = [], seed: Int = 1) -> BrowserTab {
   tab = open_tab("/")
   tab.set_frame_rate(2)
-  tab.store(:local, "voyage", "\{\"seed\": {seed}, \"orders\": {json.encode(orders)}}")
+  tab.store(:local, "voyage", save_text(seed, orders_for(dinners)))
   tab
 }
 
