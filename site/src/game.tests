@@ -62,3 +62,32 @@ test "a tab that's a day behind doesn't serve a dinner on yesterday's forecast" 
   expect tab.texts(css(".panel h2")) == ["Build today’s dinner"] and tab.is_visible("Day 2 of 12")
   expect tab.has_text(css(".total"), "If it gets in: bored")
 }
+
+test "a press never changes a voyage that the tab wasn't showing, and the tab catches up" {
+  set_time_limit(120s)
+
+  // Five of the same flask end the voyage, so these stop at each time of day, and at the end.
+  orders = orders_for(["flask", "flask", "flask", "flask", "flask"])
+  (count, buttons): (Int, List<Text>) = each(
+    (0, ["Lower it into the tank"]),
+    (0, ["Add a latch to the tank lid", "Fit a knot"]),
+    (1, ["Skip to the end", "Turn out the lights"]),
+    (2, ["Follow the marks", "Start day 2"]),
+    (15, ["Sail again"]),
+  )
+
+  tab = set_sail()
+  tab.click("Wrap it in a screw jar")
+  bench = tab.stored(:local, "bench")
+  for (seed, newer_count) in [(1, 4), (1, 6), (2, count)] {
+    tab.store(:local, "voyage", save_text(1, orders[..count]))
+    tab.store(:local, "voyage", save_text(seed, orders[..newer_count]), is_heard: false)
+    for button in buttons { tab.click(button) }
+    expect json.decode<Save>(tab.stored(:local, "voyage") else "")
+      == Save { seed, orders: orders[..newer_count].list() }
+    expect tab.stored(:local, "bench") == bench
+    shown = standing(tab)
+    tab.reload()
+    expect standing(tab) == shown
+  }
+}
