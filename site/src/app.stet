@@ -13,8 +13,7 @@ import ./panels/route { Route }
 import ./panels/stage { Stage }
 
 fn start_over() {
-  game.start_over()
-  bench.start_over()
+  if game.start_over() { bench.start_over() }
 }
 
 view Page() {

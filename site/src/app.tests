@@ -86,6 +86,9 @@ test "the game goes on when nothing can be saved" {
   tab.click("Wrap it in a plugged flask")
   live_a_day(tab)
   expect tab.is_visible("Day 2 of 12") and tab.count(css(".layer")) == 3
+  tab.click("New voyage")
+  tab.click("Start over")
+  expect tab.is_visible("Day 1 of 12") and tab.count(css(".layer")) == 2
 }
 
 test "a double click serves one dinner, and skips nothing" {

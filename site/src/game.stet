@@ -59,16 +59,27 @@ fn before_last_order(saved: Save) -> Voyage {
 pub fn give(order: Order) {
   var trial = copy @now
   if not trial.obey(order) { return }
-  @save.change(it => it.orders.push(order))
-  rewind()
+  if not save_over(Save { seed: @save.value.seed, orders: @save.value.orders + [order] }) { return }
 
   // On a small screen, the button may have been a long way below the picture.
   if order is not :fit(_, _) { Window.scroll_into_view("stage") }
 }
 
-pub fn start_over() {
-  @save.set(Save { seed: Random.below(seed_count) })
+// Returns false if another tab got in first.
+pub fn start_over() -> Bool { save_over(Save { seed: Random.below(seed_count) }) }
+
+// A press is meant for the voyage that's on the screen. If another tab has changed that unheard,
+// this one only catches up, and returns false.
+fn save_over(next: Save) -> Bool {
+  shown = copy @save.value
+  is_saved = @save.change(it => {
+    if it != shown { return false }
+    it = next
+    true
+  })
+
   rewind()
+  is_saved
 }
 
 pub fn rewind() {

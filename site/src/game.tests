@@ -52,6 +52,9 @@ test "opening the page doesn't overwrite a save that it can't read" {
   tab.store(:local, "voyage", "from another version")
   tab.reload()
   expect tab.is_visible("Day 1 of 12") and tab.stored(:local, "voyage") == "from another version"
+  tab.click("Lower it into the tank")
+  expect tab.is_visible("Inkling gets to work")
+  expect tab.stored(:local, "voyage.unread") == "from another version"
 }
 
 test "a tab that's a day behind doesn't serve a dinner on yesterday's forecast" {
@@ -72,7 +75,7 @@ test "a press never changes a voyage that the tab wasn't showing, and the tab ca
     (0, ["Lower it into the tank"]),
     (0, ["Add a latch to the tank lid", "Fit a knot"]),
     (1, ["Skip to the end", "Turn out the lights"]),
-    (2, ["Follow the marks", "Start day 2"]),
+    (2, ["Follow the marks", "Follow the marks", "Start day 2"]),
     (15, ["Sail again"]),
   )
 
