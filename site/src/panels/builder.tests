@@ -78,3 +78,19 @@ test "on a phone, a latch that has the keyboard's focus isn't hidden by the butt
   while not tab.is_focused("Upper latch of vessel 3") { tab.press("tab") }
   expect not tab.bounding_box(css(":focus")).overlaps(tab.bounding_box("Lower it into the tank"))
 }
+
+test "the key stays put if its vessel has been removed in another tab" {
+  tab = set_sail()
+  fasten(tab, "Upper", 1, "Padlock")
+  one_box = `{"rows": [{"id": 2, "layer": {"vessel": "box", "upper": "padlock"}}]}`
+  tab.store(:local, "bench", one_box, is_heard: false)
+  tab.type("The key is", "in vessel 2, the plugged flask")
+  expect tab.count(css(".layer")) == 1 and tab.value("The key is") == "0"
+}
+
+test "a vessel can be added whatever the ids in the saved workbench" {
+  tab = set_sail()
+  tab.store(:local, "bench", `{"rows": [{"id": 9223372036854775807, "layer": {"vessel": "box"}}]}`)
+  tab.click("Wrap it in a screw jar")
+  expect tab.texts(css(".layer strong")) == ["Screw jar", "Sliding box"]
+}
