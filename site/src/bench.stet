@@ -4,6 +4,8 @@ import ./rules/draft { Draft }
 import ./rules/pieces { Latch, Vessel }
 import ./rules/puzzle { Slot }
 
+must not panic
+
 const first_draft = Draft.of([:flask, :box])
 
 live save = storage.slot("bench", first_draft)

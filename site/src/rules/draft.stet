@@ -3,6 +3,8 @@ import json { Json }
 import ./pieces { Latch, Vessel }
 import ./puzzle { Layer, Puzzle, Slot, max_layers }
 
+must not panic
+
 pub data Row { key id: Int, layer: Layer }
 
 pub data Draft { rows: List<Row> = [], key_depth: Size = 0 }
