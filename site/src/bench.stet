@@ -21,5 +21,5 @@ pub fn set_latch(id: Int, slot: Slot, latch: Latch?) {
   @save.change(it => it.set_latch(id, slot, latch))
 }
 
-pub fn hide_key(depth: Size) { @save.change(it => it.key_depth = depth) }
+pub fn hide_key(depth: Size) { @save.change(it => it.hide_key(depth)) }
 pub fn start_over() { @save.set(first_draft) }

@@ -5,6 +5,9 @@ import ./puzzle { Layer, Puzzle, Slot, max_layers }
 
 must not panic
 
+// A draft that has room for a vessel always has one of these left for it.
+const ids = List.filled_by(max_layers, id => id)
+
 pub data Row { key id: Int, layer: Layer }
 
 pub data Draft { rows: List<Row> = [], key_depth: Size = 0 }
@@ -26,8 +29,10 @@ pub fn Draft.is_full(self) -> Bool { @rows.size == max_layers }
 
 // A key that's in a vessel stays in that vessel.
 pub fn Draft.wrap(edit self, vessel: Vessel) {
+  claim if not old @is_full() { @rows.size == old @rows.size + 1 }
+
   if @is_full() { return }
-  id = (@rows.map(row => row.id).max() else 0) + 1
+  id = ids.first_where(free => not @rows.any(row => row.id == free)) else return
   @rows.insert(0, Row { id, layer: Layer { vessel } })
   if @key_depth > 0 { @key_depth += 1 }
 }
@@ -43,6 +48,11 @@ pub fn Draft.set_latch(edit self, id: Int, slot: Slot, latch: Latch?) {
   depth = @rows.find_where(row => row.id == id) else return
   edit layer = @rows[depth].layer
   if slot == :upper { layer.upper = latch } else { layer.lower = latch }
+}
+
+// Another tab may have just removed the vessel at that depth, and then the key stays where it is.
+pub fn Draft.hide_key(edit self, depth: Size) {
+  if depth <= @rows.size { @key_depth = depth }
 }
 
 // Moves a vessel to another depth, with its latches and the key if it has that.
