@@ -118,6 +118,8 @@ pub fn tackle(puzzle: Puzzle, edit mind: Mind, patience: Int) -> Attempt {
       and (dead_ends(result.beats) >= patience or not has_guess(last, mind))
   }
 
+  // Its patience is spent by the moves that fail, and by nothing else.
+  claim dead_ends(result.beats) == result.beats.count(beat => is_wrong(beat.scene, beat.step))
   claim dead_ends(result.beats) <= max(patience, 0)
 
   // A puzzle with a flaw is never solved. It gives up on any other only when its patience is spent,

@@ -27,6 +27,16 @@ pub spec fn has_worked_on(visits: [Visit], move: Move) -> Bool {
   any visit in visits { has_worked(visit.attempt.beats, move) }
 }
 
+pub spec fn has_opened(visits: [Visit], place: Place) -> Bool {
+  any visit in visits { visit.place == place and visit.attempt.is_solved }
+}
+
+pub spec fn has_found(visits: [Visit], place: Place) -> Bool {
+  any visit in visits {
+    visit.place == place and visit.attempt.is_solved and visit.is_first_time
+  }
+}
+
 // `found` has the places that it opened on earlier nights. The crew shut everything each morning,
 // so every night starts from the tank.
 pub fn roam(ship: Ship, edit mind: Mind, found: [Place], restlessness: Int) -> List<Visit> {
@@ -38,6 +48,16 @@ pub fn roam(ship: Ship, edit mind: Mind, found: [Place], restlessness: Int) -> L
 
   // It makes no more wrong guesses in the whole night than its mood allows.
   claim wrong_guesses(result) <= max(restlessness, 0)
+
+  // It gives up on a place only once it has guessed at it.
+  claim every visit in result {
+    visit.attempt.is_solved or dead_ends(visit.attempt.beats) > 0
+  }
+
+  // A place that it opens is a find, unless it was found before.
+  claim every place: Place {
+    has_found(result, place) == (has_opened(result, place) and not found.has(place))
+  }
 
   // It forgets no move, and gains just those that it has seen work.
   claim every move: Move {
@@ -58,6 +78,11 @@ pub fn roam(ship: Ship, edit mind: Mind, found: [Place], restlessness: Int) -> L
     invariant room >= 0 and every reached in 0..=room { leads_into(visits, reached) }
     invariant every index, earlier in visits { leads_into(visits[..index], earlier.place.room) }
     invariant wrong_guesses(visits) <= min(restlessness - energy, max(restlessness, 0))
+    invariant every other: Place {
+      opened.has(other) == (found.has(other) or has_opened(visits, other))
+        and has_found(visits, other) == (has_opened(visits, other) and not found.has(other))
+    }
+
     invariant every gate in 0..room {
       opened.has(gates[gate]) and knows_all(mind, ship.puzzle(gates[gate]))
     }
@@ -81,6 +106,8 @@ pub fn roam(ship: Ship, edit mind: Mind, found: [Place], restlessness: Int) -> L
 
 // The places that these visits opened for the first time.
 pub fn finds(visits: [Visit]) -> List<Place> {
+  claim every place: Place { result.has(place) == has_found(visits, place) }
+
   visits.filter(visit => visit.is_first_time and visit.attempt.is_solved).map(visit => visit.place)
 }
 

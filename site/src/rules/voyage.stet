@@ -2,7 +2,9 @@
 import json { Json }
 import ./attempt { Attempt, dead_ends, has_worked, tackle }
 import ./mind { Mind, knows_all }
-import ./night { Visit, finds, has_worked_on, leads_into, roam, wrong_guesses }
+import ./night {
+  Visit, finds, has_found, has_opened, has_worked_on, leads_into, roam, wrong_guesses,
+}
 import ./novelty { Memory, Mood, Novelty, Pairing, has_pairing }
 import ./pieces { Latch, Move }
 import ./puzzle { Flaw, Puzzle }
@@ -52,6 +54,10 @@ pub type Voyage {
   claim @memory.most_arms == 1 or any day in @days {
     day.dinner.is_solved and day.dinner.puzzle.arms_needed() == @memory.most_arms
   }
+  // An escape always counts as a find.
+  claim if has_reached_sea(@days) {
+    any day in @days { has_found(day.visits, :scupper) }
+  }
   // No night has more wrong guesses than that day's mood allows.
   claim every day in @days { wrong_guesses(day.visits) <= day.mood.restlessness }
 
@@ -67,6 +73,10 @@ spec fn has_solved_with(days: [Day], pairing: Pairing) -> Bool {
   any day in days {
     day.dinner.is_solved and has_pairing(day.dinner.puzzle, pairing)
   }
+}
+
+spec fn has_reached_sea(days: [Day]) -> Bool {
+  any day in days { has_opened(day.visits, :scupper) }
 }
 
 pub fn Voyage.new(seed: Int, orders: [Order] = []) -> Voyage {
@@ -114,6 +124,37 @@ pub fn Voyage.obey(edit self, order: Order) -> Bool {
       and old @spares > 0
       and gates.has(place)
       and old @ship.fastening(place).lower is none
+  }
+
+  // A day has one dinner, then its night, and then its morning.
+  claim if result {
+    match order {
+      :serve(_) => @phase == :dinner and @days.size == old @days.size + 1
+      :lights_out => @phase == :morning and @days.size == old @days.size
+      :next_day => @phase is :building | :over(_) and @days == old @days
+      :fit(_, _) => @phase == :building and @days == old @days
+    }
+  }
+
+  // Only a dinner changes its spirits, and by just what that dinner's mood is worth.
+  claim if result and order is :serve(_) {
+    @days.last() is some(day) and @spirits == (old @spirits + day.mood.spirits).clamp(0, 100)
+  } else {
+    @spirits == old @spirits
+  }
+
+  // The voyage ends after the morning of an escape, of no spirits or of the last day, and no other.
+  claim if result and order == :next_day {
+    @phase
+      == (if has_reached_sea(@days) {
+        :over(:escaped)
+      } else if @spirits == 0 {
+        :over(:released)
+      } else if @days.size == days_to_port {
+        :over(:in_port)
+      } else {
+        Phase.building
+      })
   }
 
   // The dinner is the one that was ordered, and the night is spent on this ship, a room at a time.
@@ -244,7 +285,13 @@ pub fn Voyage.day_number(self) -> Int {
 }
 
 // The places that it has opened, in the order that it first did so.
-pub fn Voyage.found(self) -> List<Place> { @days.flat_map(day => finds(day.visits)) }
+pub fn Voyage.found(self) -> List<Place> {
+  claim every place: Place {
+    result.has(place) == any day in @days { has_found(day.visits, place) }
+  }
+
+  @days.flat_map(day => finds(day.visits))
+}
 
 pub fn Voyage.ending(self) -> Ending? {
   if @found().has(:scupper) { return :escaped }
