@@ -1,3 +1,7 @@
+import random
+import ./pieces { latches }
+import ./ship { diversions }
+
 fn route(visits: [Visit]) -> List<(Place, Bool)> {
   visits.map(visit => (visit.place, visit.attempt.is_solved))
 }
@@ -32,4 +36,33 @@ test "a new latch stops it at a gate that it had mastered" {
 test "the night ends at the sea" (seed: Int) {
   var mind = Mind(seed, known: Move.all.list())
   expect roam(Ship(seed), edit mind, [], 100).map(visit => visit.place) == gates
+}
+
+// This follows the words of "How to play", and not the code.
+test "a night starts on the next gate, or else on mischief, or else on a guess" (seed: Int) {
+  var rng = random.new(seed)
+  var ship = Ship(seed)
+  for _ in 0..rng.below(3) { _ = ship.fit(gates[rng.below(4)], latches[rng.below(4)]) }
+  known = rng.sample(Move.all, rng.between(1, 8))
+  reach = rng.below(4)
+  found = gates[..reach] + diversions.filter(place => place.room <= reach and rng.chance(0.5))
+
+  easy = Place.all.filter(place => ship.puzzle(place).pieces().all(piece => known.has(piece.move)))
+  gate =
+    gates.first_where(place => not found.has(place) or not easy.has(place)) else panic("at sea")
+  mischief =
+    diversions.filter(place => place.room <= gate.room and easy.has(place) and not found.has(place))
+
+  var mind = Mind(seed, known: known)
+  visits = roam(ship, edit mind, found, each(1, 3, 6))
+  first = visits.first_where(visit => not gates[..gate.room].has(visit.place))
+    else panic("it went nowhere new")
+  is_planned = first.attempt.beats.all(beat => not beat.plan.is_empty())
+  if easy.has(gate) or mischief.is_empty() {
+    expect first.place == gate and is_planned == easy.has(gate)
+  } else {
+    expect mischief.has(first.place) and is_planned
+  }
+
+  expect first.attempt.is_solved or not is_planned
 }
