@@ -91,6 +91,7 @@ pub fn Voyage.new(seed: Int, orders: [Order] = []) -> Voyage {
   for order in orders {
     // The prover can find these two by itself, but it takes longer.
     invariant latches_on_gates(voyage.ship) + voyage.spares == latches_on_gates(Ship(seed)) + 2
+
     // Diversions keep the latches that they were dealt.
     invariant every place: Place {
       place.is_gate() or voyage.ship.fastening(place) == Ship(seed).fastening(place)
