@@ -1,8 +1,7 @@
 // Steps that the page tests share.
 import json
 import test_tabs { BrowserTab, css, open_tab }
-import ./rules/pieces { Latch, Piece, Vessel }
-import ./rules/puzzle { Layer, Puzzle }
+import ./rules/samples { puzzle_named }
 import ./rules/voyage { Order }
 
 // Each of `dinners` is a day gone by, with its layers from the outside in, as in "box+hook flask".
@@ -10,7 +9,7 @@ pub fn orders_for(dinners: [Str]) -> List<Order> {
   var orders = List<Order>()
   for dinner in dinners {
     orders.extend([
-      :serve(Puzzle { layers: dinner.words().list().map(layer_named) }),
+      :serve(puzzle_named(dinner)),
       :lights_out,
       :next_day,
     ])
@@ -30,13 +29,6 @@ pub fn set_sail(dinners: [Str] = [], seed: Int = 1) -> BrowserTab {
   tab.store(:local, "voyage", save_text(seed, orders_for(dinners)))
   tab
 }
-
-fn layer_named(name: Str) -> Layer {
-  (vessel, latch) = name.cut('+')
-  Layer { vessel: Vessel(piece_named(vessel)), upper: latch.map(word => Latch(piece_named(word))) }
-}
-
-fn piece_named(name: Str) -> Piece { Piece.from_name(name) else panic("no such piece") }
 
 // Clears the bench, and wraps the crab in these vessels from the inside out.
 pub fn build(tab: BrowserTab, vessels: [Str]) {

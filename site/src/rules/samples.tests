@@ -1,7 +1,19 @@
 // Puzzles for tests to share.
 import random
-import ./pieces { Latch, Move, latches, vessels }
+import ./pieces { Latch, Move, Piece, Vessel, latches, vessels }
 import ./puzzle { Layer, Puzzle, max_layers }
+
+// The layers go from the outside in, each with its upper latch first, as in "box+knot+hook flask".
+pub fn puzzle_named(name: Str) -> Puzzle { Puzzle { layers: name.words().list().map(layer_named) } }
+
+fn layer_named(name: Str) -> Layer {
+  pieces = name.split('+').list().map(word => Piece.from_name(word) else panic("no such piece"))
+  Layer {
+    vessel: Vessel(pieces[0]),
+    upper: pieces.get(1).map(piece => Latch(piece)),
+    lower: pieces.get(2).map(piece => Latch(piece)),
+  }
+}
 
 // Clips are drawn more often than the other latches, so that many puzzles come near eight arms.
 fn random_latch(edit rng: random.Rng) -> Latch? {

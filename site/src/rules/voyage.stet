@@ -9,6 +9,7 @@ import ./novelty { Memory, Mood, Novelty, Pairing, has_pairing }
 import ./pieces { Latch, Move }
 import ./puzzle { Flaw, Puzzle }
 import ./ship { Place, Ship, gates, is_fitted, latches_on_gates }
+import ./trials { Standing, Trial }
 
 pub const days_to_port = 12
 const spare_latches = 2
@@ -24,7 +25,13 @@ pub type Phase = building | dinner | morning | over(Ending)
 // A reason why the octopus won't, or might not, get into a dinner.
 pub type Warning = flaw(Flaw) | lot_to_learn | too_hard_today
 
-pub data Day { dinner: Attempt, novelty: Novelty, mood: Mood, visits: List<Visit> = [] }
+pub data Day {
+  dinner: Attempt,
+  novelty: Novelty,
+  mood: Mood,
+  passed: List<Trial>,
+  visits: List<Visit> = [],
+}
 
 pub type Voyage {
   pub readonly ship: Ship,
@@ -32,6 +39,7 @@ pub type Voyage {
   pub readonly memory: Memory = Memory {},
   pub readonly spirits: Spirits = 50,
   pub readonly spares: Size = spare_latches,
+  pub readonly prawns: Size = 0,
   pub readonly days: List<Day> = [],
   pub readonly phase: Phase = :building,
 }
@@ -60,6 +68,23 @@ pub type Voyage {
   }
   // No night has more wrong guesses than that day's mood allows.
   claim every day in @days { wrong_guesses(day.visits) <= day.mood.restlessness }
+  // A trial is passed by the first solved dinner that meets it, unless that comes too late.
+  claim every index, day in @days {
+    every trial: Trial {
+      day.passed.has(trial)
+        == (index < trial.due
+          and meets(day, @ship, trial)
+          and every earlier in 0..index { not meets(@days[earlier], @ship, trial) })
+    }
+  }
+  // Each trial that's been passed has paid one prawn.
+  claim @prawns == Trial.all.count(trial => has_passed(@days, trial))
+
+spec fn meets(day: Day, ship: Ship, trial: Trial) -> Bool {
+  day.dinner.is_solved and trial.is_met_by(ship, day.dinner.puzzle)
+}
+
+fn has_passed(days: [Day], trial: Trial) -> Bool { days.any(day => day.passed.has(trial)) }
 
 spec fn was_taught(day: Day, move: Move) -> Bool {
   has_worked(day.dinner.beats, move) or has_worked_on(day.visits, move)
@@ -227,13 +252,24 @@ fn Voyage.serve(edit self, puzzle: Puzzle) {
   // A puzzle that it has solved before always bores it.
   claim if has_solved(old @days, puzzle) { @days.last()?.mood == :bored }
 
+  // If it gets in, it passes just the trials that the forecast named, and otherwise none.
+  claim @days.last() is some(day)
+    and if day.dinner.is_solved {
+      day.passed == old @would_pass(puzzle)
+    } else {
+      day.passed.is_empty()
+    }
+
   novelty = @novelty(puzzle)
+  at_stake = @would_pass(puzzle)
   patience = @patience()
   dinner = tackle(puzzle, edit @mind, patience)
   mood = novelty.mood(dinner.is_solved)
   if dinner.is_solved { @memory.remember(puzzle) }
   @spirits = (@spirits + mood.spirits).clamp(0, 100)
-  @days.push(Day { dinner, novelty, mood })
+  passed = if dinner.is_solved { at_stake } else { List<Trial>() }
+  @prawns += passed.size
+  @days.push(Day { dinner, novelty, mood, passed })
   @phase = :dinner
 }
 
@@ -277,6 +313,19 @@ pub fn Voyage.warnings(self, puzzle: Puzzle) -> List<Warning> {
 fn Voyage.would_get_in(self, puzzle: Puzzle) -> Bool {
   var understudy = copy @mind
   tackle(puzzle, edit understudy, @patience()).is_solved
+}
+
+// The trials that this dinner would pass, if the octopus got in.
+pub fn Voyage.would_pass(self, puzzle: Puzzle) -> List<Trial> {
+  claim if puzzle.flaw() is not none { result.is_empty() }
+
+  if puzzle.flaw() is not none { return [] }
+  Trial.all.filter(trial => @standing(trial) == :open and trial.is_met_by(@ship, puzzle))
+}
+
+pub fn Voyage.standing(self, trial: Trial) -> Standing {
+  if has_passed(@days, trial) { return :passed }
+  if @days.size < trial.due { :open } else { :missed }
 }
 
 // How many dead ends it will put up with at dinner.
