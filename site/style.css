@@ -19,7 +19,7 @@ svg { stroke-linecap: round; stroke-linejoin: round; }
 
 main {
   display: grid;
-  grid-template: "stage panel" auto "route panel" 1fr / minmax(0, 1fr) 25rem;
+  grid-template: "trials trials" auto "stage panel" auto "route panel" 1fr / minmax(0, 1fr) 25rem;
   gap: 0.9rem;
 }
 
@@ -71,6 +71,6 @@ main {
 
 @media (max-width: 62rem) {
   .page { padding-inline: 0.6rem; }
-  main { grid-template: "stage" "panel" "route" / minmax(0, 1fr); }
+  main { grid-template: "stage" "panel" "trials" "route" / minmax(0, 1fr); }
   .panel { padding: 0.8rem; }
 }

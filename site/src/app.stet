@@ -11,6 +11,7 @@ import ./panels/morning { Morning }
 import ./panels/notebook { Notebook }
 import ./panels/route { Route }
 import ./panels/stage { Stage }
+import ./panels/trials { Trials }
 
 fn start_over() {
   if game.start_over() { bench.start_over() }
@@ -29,6 +30,7 @@ view Page() {
           else => <Builder/>
         }
       </section>
+      <Trials/>
       <Route/>
     </main>
     <Notebook/>

@@ -19,7 +19,7 @@ test "a reload before the first dinner keeps the ship that the puzzle was built 
 fn standing(tab: BrowserTab) -> List<Text> {
   if tab.is_visible("Skip to the end") { tab.click("Skip to the end") }
   follow_the_marks(tab)
-  tab.texts(css(".gauge, .panel, .route, .repertoire"))
+  tab.texts(css(".gauge, .panel, .trials, .route, .repertoire"))
 }
 
 test "from the first visit on, a reload or a new tab shows the same voyage" {

@@ -27,7 +27,7 @@ test "the whole forecast comes before the button that serves the dinner" {
       tab.scroll_by(css(".page"), 0.0, -5000.0)
       for _ in 0..4 {
         button = tab.bounding_box("Lower it into the tank")
-        lines = tab.bounding_boxes(css(".tally li, .caution"))
+        lines = tab.bounding_boxes(css(".tally li, .reward, .caution"))
         expect lines.all(line => line.y + line.height <= button.y)
         tab.scroll_by(css(".page"), 0.0, 200.0)
       }

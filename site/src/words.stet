@@ -1,9 +1,11 @@
 // How the page puts things into words.
 import ./rules/attempt { Beat }
 import ./rules/novelty { Pairing }
-import ./rules/pieces { Piece }
+import ./rules/pieces { Latch, Piece }
 import ./rules/puzzle { Layer, Puzzle }
 import ./rules/scene { Thing }
+import ./rules/ship { Ship }
+import ./rules/trials { Trial }
 import ./rules/voyage { Day }
 
 pub fn capitalized(text: Str) -> Text { text[..1].upper_ascii() + text[1..] }
@@ -19,6 +21,19 @@ pub fn pairing_name(pairing: Pairing) -> Text {
     :inner(vessel) => "{vessel.name} in {pairing.vessel.name}"
     :latch(latch) => "{latch.name} on {pairing.vessel.name}"
   }
+}
+
+fn trial_latch(trial: Trial, ship: Ship) -> Latch {
+  trial.latch(ship) else panic("the {trial.place.label} was dealt no latch")
+}
+
+pub fn trial_title(trial: Trial, ship: Ship) -> Text {
+  "{capitalized(trial_latch(trial, ship).name)} on a {trial.place.vessel.name}"
+}
+
+// No two trials have the same latch, so that's enough to name one.
+pub fn trial_names(trials: [Trial], ship: Ship) -> Text {
+  listed(trials.map(trial => "the {trial_latch(trial, ship).name} trial"))
 }
 
 pub fn puzzle_name(puzzle: Puzzle) -> Text {

@@ -20,6 +20,9 @@
 .knurl { stroke: #2a6f96; stroke-width: 16; stroke-dasharray: 2 6; stroke-linecap: butt; }
 .crab { fill: #f2503f; }
 .legs { fill: none; stroke: #d63c2f; stroke-width: 3.5; }
+.prawn { fill: #ff9d85; }
+.feelers { fill: none; stroke: #ff9d85; stroke-width: 1.6; }
+.bands { fill: none; stroke: #d9573f; stroke-width: 1.6; }
 
 .tiny .glass { stroke-width: 9; fill-opacity: 0.3; }
 .tiny .rib { stroke-width: 5; opacity: 0.9; }

@@ -6,6 +6,7 @@ import ../rules/scene { Scene, Thing }
 import ../rules/voyage { Day }
 import ../words
 import ./forecast { Tally }
+import ./trials { Reward }
 
 pub view Dinner(day: Day) {
   // A dinner ends by itself, so its verdict takes the focus only if the commentary had it.
@@ -39,6 +40,7 @@ pub view Dinner(day: Day) {
   } else {
     <h2>"Inkling is {day.mood.name}"</h2>
     <p role="status">{words.verdict(day)}</p>
+    <Reward lead="It passed" trials={day.passed}/>
     if day.dinner.is_solved {
       <Tally fresh={day.novelty} arms={day.dinner.puzzle.arms_needed()} title="In all"/>
     }

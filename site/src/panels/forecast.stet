@@ -6,6 +6,7 @@ import ../rules/puzzle { Puzzle }
 import ../rules/ship { gates }
 import ../rules/voyage { Warning }
 import ../words { capitalized, listed, pairing_name }
+import ./trials { Reward }
 
 pub view Forecast(puzzle: Puzzle) {
   live fresh = game.now.novelty(puzzle)
@@ -19,6 +20,7 @@ pub view Forecast(puzzle: Puzzle) {
         title="If it gets in: {@fresh.mood(true).name}"
       />
     }
+    <Reward lead="If it gets in, it passes" trials={game.now.would_pass(puzzle)}/>
     <Risks moves={@fresh.moves}/>
     if @fresh.points() < amused_from { <Ideas counted={@fresh.pairings}/> }
     for index, warning in @warnings key index {

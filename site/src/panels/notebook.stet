@@ -8,7 +8,8 @@ import ../rules/night { Visit }
 import ../rules/novelty { Pairing, all_partners }
 import ../rules/pieces { Piece, vessels }
 import ../rules/ship { diversions, gates }
-import ../words { capitalized, pairing_name, puzzle_name }
+import ../rules/trials { Trial }
+import ../words { capitalized, pairing_name, puzzle_name, trial_names }
 import ./route { Needs }
 
 type Chapter = repertoire | pairings | mischief | log
@@ -110,7 +111,7 @@ view Mischief() {
   </ul>
 }
 
-data Entry { day: Int, dinner: Text, mood: Text, night: Text }
+data Entry { day: Int, dinner: Text, mood: Text, trials: Text, night: Text }
 Entry is Fields
 
 view Logbook() {
@@ -120,6 +121,7 @@ view Logbook() {
       day: index + 1,
       dinner: capitalized(puzzle_name(day.dinner.puzzle)),
       mood: capitalized(day.mood.name),
+      trials: trial_news(day.passed, index + 1),
       night: day.visits.filter_map(news).join(" "),
     }
   })
@@ -128,6 +130,7 @@ view Logbook() {
     data_table.column("day", "Day", width: 90),
     data_table.column("dinner", "Dinner", sortable: false),
     data_table.column("mood", "Mood", width: 130),
+    data_table.column("trials", "Trials", sortable: false),
     data_table.column("night", "Night", sortable: false),
   ]
   live table = data_table.table(@entries, entry => "{entry.day}", @columns, is_paged: false)
@@ -137,6 +140,21 @@ view Logbook() {
     label="Log"
     empty="Nothing to report until after the first dinner."
   />
+}
+
+fn trial_news(passed: [Trial], day_number: Int) -> Text {
+  missed =
+    Trial.all.filter(trial => trial.due == day_number and game.told.standing(trial) == :missed)
+  var sentences = List<Text>()
+  if not passed.is_empty() {
+    sentences.push("Passed {trial_names(passed, game.now.ship)}.")
+  }
+
+  if not missed.is_empty() {
+    sentences.push("Missed {trial_names(missed, game.now.ship)}.")
+  }
+
+  sentences.join(" ")
 }
 
 fn news(visit: Visit) -> Text? {

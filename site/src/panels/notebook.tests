@@ -44,14 +44,17 @@ test "the log has each day, but not a night whose marks haven't been followed" {
     "1",
     "A crab in a plugged flask with a hook",
     "Delighted",
+    "",
     "Tried the tank lid.",
     "2",
     "A crab in a sliding box",
     "Amused",
+    "",
     "Opened the tank lid.",
     "3",
     "A crab in a plugged flask, in a sliding box",
     "Bored",
+    "Missed the padlock trial.",
     "",
   ]
 }
