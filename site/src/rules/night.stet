@@ -4,13 +4,16 @@ import ./mind { Mind, knows_all }
 import ./pieces { Move }
 import ./planner
 import ./scene { Scene }
-import ./ship { Place, Ship, gates }
+import ./ship { Diversion, Place, Ship, gates }
 
 // A dead end uses up one unit of energy, and a place that's opened for the first time uses this
 // many.
 const cost_of_a_find = 3
 
 pub data Visit { place: Place, attempt: Attempt, is_first_time: Bool }
+
+// What became of a prawn that was hidden.
+pub type Fate = eaten | tried_for | never_reached
 
 // Whether one of these visits opened the gate into this room.
 pub spec fn leads_into(visits: [Visit], room: Int) -> Bool {
@@ -38,8 +41,14 @@ pub spec fn has_found(visits: [Visit], place: Place) -> Bool {
 }
 
 // `found` has the places that it opened on earlier nights. The crew shut everything each morning,
-// so every night starts from the tank.
-pub fn roam(ship: Ship, edit mind: Mind, found: [Place], restlessness: Int) -> List<Visit> {
+// so every night starts from the tank. `prawn` is where one is hidden tonight.
+pub fn roam(
+  ship: Ship,
+  edit mind: Mind,
+  found: [Place],
+  restlessness: Int,
+  prawn: Diversion? = none,
+) -> List<Visit> {
   // It touches nothing in a room until it has opened the way there, that same night.
   claim every index, visit in result { leads_into(result[..index], visit.place.room) }
 
@@ -89,12 +98,18 @@ pub fn roam(ship: Ship, edit mind: Mind, found: [Place], restlessness: Int) -> L
 
     decreases (energy, gates.size - room)
 
-    goal = choose_goal(ship, mind, opened)
+    // It smells a prawn only from the same room.
+    goal: Place = if prawn is some(lure) and lure.room == room {
+      lure
+    } else {
+      choose_goal(ship, mind, opened)
+    }
+
     place = if goal.room > room { gates[room] } else { goal }
     attempt = tackle(ship.puzzle(place), edit mind, energy)
     visit = Visit { place, attempt, is_first_time: not opened.has(place) }
     visits.push(visit)
-    if not visit.attempt.is_solved { break }
+    if not visit.attempt.is_solved or place == prawn { break }
 
     opened.push_unique(place)
     if place == gates[room] { room += 1 }
@@ -109,6 +124,14 @@ pub fn finds(visits: [Visit]) -> List<Place> {
   claim every place: Place { result.has(place) == has_found(visits, place) }
 
   visits.filter(visit => visit.is_first_time and visit.attempt.is_solved).map(visit => visit.place)
+}
+
+pub fn fate(visits: [Visit], prawn: Place) -> Fate {
+  claim (result == :eaten) == has_opened(visits, prawn)
+  claim (result == :never_reached) == every visit in visits { visit.place != prawn }
+
+  if visits.any(visit => visit.place == prawn and visit.attempt.is_solved) { return :eaten }
+  if visits.any(visit => visit.place == prawn) { :tried_for } else { :never_reached }
 }
 
 // Getting past a new latch on an old gate is as good as finding a new place.

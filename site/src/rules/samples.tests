@@ -1,7 +1,8 @@
-// Puzzles for tests to share.
+// Puzzles and voyages for tests to share.
 import random
 import ./pieces { Latch, Move, Piece, Vessel, latches, vessels }
 import ./puzzle { Layer, Puzzle, max_layers }
+import ./voyage { Voyage }
 
 // The layers go from the outside in, each with its upper latch first, as in "box+knot+hook flask".
 pub fn puzzle_named(name: Str) -> Puzzle { Puzzle { layers: name.words().list().map(layer_named) } }
@@ -53,4 +54,17 @@ pub fn gentle_puzzle(known: [Move], edit rng: random.Rng) -> Puzzle {
   })
 
   Puzzle { layers, key_depth: if rng.chance(0.75) { 0 } else { rng.between(0, layers.size) } }
+}
+
+// Serves a dinner on seed 7, after these days, and stops at its verdict.
+pub fn dine(earlier: [Str], dinner: Str) -> Voyage {
+  var voyage = Voyage(7)
+  for name in earlier {
+    expect voyage.obey(:serve(puzzle_named(name)))
+      and voyage.obey(:lights_out)
+      and voyage.obey(:next_day)
+  }
+
+  expect voyage.obey(:serve(puzzle_named(dinner)))
+  voyage
 }

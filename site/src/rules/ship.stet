@@ -23,6 +23,8 @@ pub table Place | label: Str      | room: Int | vessel: Vessel {
 
 pub Place is Json
 
+pub type Diversion = Place where not it.is_gate()
+
 pub const gates: List<Place> = [:tank_lid, :air_vent, :deck_hatch, :scupper]
 pub const diversions = Place.all.filter(place => not place.is_gate())
 

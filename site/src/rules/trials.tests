@@ -1,18 +1,5 @@
-import ./samples { puzzle_named }
+import ./samples { dine, puzzle_named }
 import ./voyage { Voyage }
-
-// Serves a dinner on seed 7, after these days, and stops at its verdict.
-fn dine(earlier: [Str], dinner: Str) -> Voyage {
-  var voyage = Voyage(7)
-  for name in earlier {
-    expect voyage.obey(:serve(puzzle_named(name)))
-      and voyage.obey(:lights_out)
-      and voyage.obey(:next_day)
-  }
-
-  expect voyage.obey(:serve(puzzle_named(dinner)))
-  voyage
-}
 
 fn standings(voyage: Voyage) -> List<Standing> { Trial.all.map(trial => voyage.standing(trial)) }
 

@@ -8,7 +8,7 @@ import ./night {
 import ./novelty { Memory, Mood, Novelty, Pairing, has_pairing }
 import ./pieces { Latch, Move }
 import ./puzzle { Flaw, Puzzle }
-import ./ship { Place, Ship, gates, is_fitted, latches_on_gates }
+import ./ship { Diversion, Place, Ship, gates, is_fitted, latches_on_gates }
 import ./trials { Standing, Trial }
 
 pub const days_to_port = 12
@@ -16,7 +16,7 @@ const spare_latches = 2
 
 pub type Spirits = Int where 0 <= it <= 100
 
-pub type Order = serve(Puzzle) | lights_out | next_day | fit(Place, Latch)
+pub type Order = serve(Puzzle) | lights_out | next_day | fit(Place, Latch) | hide_prawn(Place?)
 pub Order is Json
 
 pub type Ending = in_port | escaped | released
@@ -30,6 +30,7 @@ pub data Day {
   novelty: Novelty,
   mood: Mood,
   passed: List<Trial>,
+  prawn: Diversion? = none,  // Where one was hidden, once the lights are out.
   visits: List<Visit> = [],
 }
 
@@ -40,6 +41,8 @@ pub type Voyage {
   pub readonly spirits: Spirits = 50,
   pub readonly spares: Size = spare_latches,
   pub readonly prawns: Size = 0,
+  // This evening's choice, whose prawn is still in hand.
+  pub readonly hiding_place: Diversion? = none,
   pub readonly days: List<Day> = [],
   pub readonly phase: Phase = :building,
 }
@@ -49,7 +52,9 @@ pub type Voyage {
   claim every move: Move {
     @mind.knows(move) == (move == :pull or any day in @days { was_taught(day, move) })
   }
-  claim if @phase == :dinner { @days[@days.size - 1].visits.is_empty() }
+  claim if @phase == :dinner {
+    @days[@days.size - 1].visits.is_empty() and @days[@days.size - 1].prawn is none
+  }
   // It remembers the pairings of just the dinners that it solved, and still knows all their moves.
   claim every pairing: Pairing { @memory.seen.has(pairing) == has_solved_with(@days, pairing) }
   claim every day in @days {
@@ -77,8 +82,14 @@ pub type Voyage {
           and every earlier in 0..index { not meets(@days[earlier], @ship, trial) })
     }
   }
-  // Each trial that's been passed has paid one prawn.
-  claim @prawns == Trial.all.count(trial => has_passed(@days, trial))
+  // The prawns in hand and the prawns spent add up to the trials passed.
+  claim @prawns + @days.count(day => day.prawn is not none)
+    == Trial.all.count(trial => has_passed(@days, trial))
+  // A place is chosen only in the evening, with a prawn in hand, and is one that hasn't been
+  // raided.
+  claim if @hiding_place is some(place) {
+    @phase == :dinner and @prawns > 0 and every day in @days { not has_found(day.visits, place) }
+  }
 
 spec fn meets(day: Day, ship: Ship, trial: Trial) -> Bool {
   day.dinner.is_solved and trial.is_met_by(ship, day.dinner.puzzle)
@@ -152,6 +163,11 @@ pub fn Voyage.obey(edit self, order: Order) -> Bool {
       and old @spares > 0
       and gates.has(place)
       and old @ship.fastening(place).lower is none
+    :hide_prawn(none) => old @phase == :dinner
+    :hide_prawn(some(place)) => old @phase == :dinner
+      and old @prawns > 0
+      and not gates.has(place)
+      and every day in old @days { not has_found(day.visits, place) }
   }
 
   // A day has one dinner, then its night, and then its morning.
@@ -161,6 +177,7 @@ pub fn Voyage.obey(edit self, order: Order) -> Bool {
       :lights_out => @phase == :morning and @days.size == old @days.size
       :next_day => @phase is :building | :over(_) and @days == old @days
       :fit(_, _) => @phase == :building and @days == old @days
+      :hide_prawn(_) => @phase == :dinner and @days == old @days
     }
   }
 
@@ -199,6 +216,9 @@ pub fn Voyage.obey(edit self, order: Order) -> Bool {
     (:building, :fit(place, latch)) if @can_fit(place) => {
       if @ship.fit(place, latch) { @spares -= 1 }
     }
+    (:dinner, :hide_prawn(none)) => @hiding_place = none
+    (:dinner, :hide_prawn(some(place))) if @can_hide_prawn(place) =>
+      @hiding_place = Diversion(place)
     (:dinner, :lights_out) => @pass_night()
     (:morning, :next_day) => @phase = if @ending() is some(ending) {
       :over(ending)
@@ -213,6 +233,10 @@ pub fn Voyage.obey(edit self, order: Order) -> Bool {
 
 pub fn Voyage.can_fit(self, place: Place) -> Bool {
   @phase == :building and @spares > 0 and place.is_gate() and @ship.has_room_for_latch(place)
+}
+
+pub fn Voyage.can_hide_prawn(self, place: Place) -> Bool {
+  @phase == :dinner and @prawns > 0 and not place.is_gate() and not @found().has(place)
 }
 
 fn Voyage.serve(edit self, puzzle: Puzzle) {
@@ -278,7 +302,9 @@ fn Voyage.pass_night(edit self) {
 
   found = @found()
   edit today = @days[@days.size - 1]
-  today.visits = roam(@ship, edit @mind, found, today.mood.restlessness)
+  today.prawn = @hiding_place.take()
+  if today.prawn is not none { @prawns -= 1 }
+  today.visits = roam(@ship, edit @mind, found, today.mood.restlessness, prawn: today.prawn)
   @phase = :morning
 }
 

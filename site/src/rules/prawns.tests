@@ -1,0 +1,128 @@
+import random
+import ./night { Visit, fate }
+import ./pieces { Move, latches }
+import ./samples { dine, gentle_puzzle, puzzle_named }
+import ./ship { Place, diversions, gates }
+import ./voyage { Voyage }
+
+// Day 3's verdict, with one prawn in hand.
+fn third_evening(dinner: Str) -> Voyage { dine(["box", "box+knot"], dinner) }
+
+fn sleep_on(take voyage: Voyage, choices: [Place?]) -> Voyage {
+  for choice in choices { expect voyage.obey(:hide_prawn(choice)) }
+  expect voyage.obey(:lights_out)
+  voyage
+}
+
+fn last_night(voyage: Voyage) -> List<Visit> { voyage.days[voyage.days.size - 1].visits }
+
+fn route(voyage: Voyage) -> List<(Place, Bool)> {
+  last_night(voyage).map(visit => (visit.place, visit.attempt.is_solved))
+}
+
+fn moves_tried(visit: Visit) -> List<Move> {
+  visit.attempt.beats.filter_map(beat => if beat.step.act is :work(_, move) {
+    some(move)
+  } else {
+    none
+  })
+}
+
+test "a prawn can be hidden only in the evening, only if there's one, and only in unraided mischief" {
+  var first = dine([], "box")
+  expect not first.obey(:hide_prawn(:radio))
+
+  var voyage = third_evening("box+knot")
+  expect Place.all.filter(place => voyage.can_hide_prawn(place))
+    == [:biscuit_jar, :radio, :chart_tube, :crab_barrel, :paint_can, :flag_locker]
+  expect not voyage.obey(:hide_prawn(:ink_bottle)) and not voyage.obey(:hide_prawn(:scupper))
+  expect voyage.obey(:lights_out) and not voyage.obey(:hide_prawn(:paint_can))
+  expect voyage.obey(:next_day) and not voyage.obey(:hide_prawn(:paint_can))
+}
+
+test "a prawn turns it from a gate" {
+  evening = third_evening("tube")
+  expect evening.days[2].mood == :delighted
+  plain = sleep_on(evening, [])
+  expect route(plain) == [(:tank_lid, true), (:air_vent, true)]
+
+  lured = sleep_on(evening, [:paint_can, :radio])
+  expect route(lured) == [(:tank_lid, true), (:radio, true)]
+  expect fate(last_night(lured), :radio) == :eaten
+    and lured.found().has(:radio)
+    and lured.prawns == 0
+
+  undecided = sleep_on(evening, [:radio, none])
+  expect undecided == plain and undecided.prawns == 1
+}
+
+test "a prawn is spent even if it's tried for in vain, or never reached" {
+  vain = sleep_on(third_evening("tube"), [:biscuit_jar])
+  expect route(vain) == [(:tank_lid, true), (:biscuit_jar, false)]
+  expect moves_tried(last_night(vain)[1]) == [:slide]
+  expect fate(last_night(vain), :biscuit_jar) == :tried_for and not vain.found().has(:biscuit_jar)
+
+  far = sleep_on(third_evening("tube"), [:crab_barrel])
+  expect route(far) == [(:tank_lid, true), (:air_vent, true)]
+  expect fate(last_night(far), :crab_barrel) == :never_reached
+  expect vain.prawns == 0 and far.prawns == 0
+}
+
+test "it guesses its way to a prawn, keeps what it learns, and goes nowhere else" {
+  evening = third_evening("box+knot")
+  expect route(sleep_on(evening, [])) == [(:tank_lid, true), (:radio, true), (:air_vent, false)]
+
+  lured = sleep_on(evening, [:chart_tube])
+  expect route(lured) == [(:tank_lid, true), (:chart_tube, true)]
+  expect moves_tried(last_night(lured)[1]) == [:slide, :pull, :unpick, :twist, :squeeze]
+  expect lured.mind.knows(:squeeze) and not evening.mind.knows(:squeeze)
+}
+
+test "the next evening starts with no place chosen, though there's another prawn" {
+  var voyage = sleep_on(dine(["box", "flask+knot"], "box+knot+hook"), [:flag_locker])
+  expect voyage.obey(:next_day) and voyage.obey(:serve(puzzle_named("jar")))
+  expect voyage.hiding_place is none and sleep_on(voyage, []).prawns == 1
+}
+
+// This follows the ticket's words, with the same evening's night without a prawn as its model.
+fn expect_night_as_told(evening: Voyage, prawn: Place) {
+  plain = last_night(sleep_on(evening, []))
+  lured = last_night(sleep_on(evening, [prawn]))
+  gate = plain.find_where(visit => visit.place == gates[prawn.room - 1])
+
+  // Without a prawn, it goes on from a gate just when it has opened that and isn't tired out.
+  if gate is some(index) and index + 1 < plain.size {
+    expect lured.size == index + 2 and lured[..index + 1] == plain[..index + 1]
+    expect lured[index + 1].place == prawn
+    expect fate(lured, prawn)
+      == (if lured[index + 1].attempt.is_solved { :eaten } else { :tried_for })
+  } else {
+    expect lured == plain and fate(lured, prawn) == :never_reached
+  }
+}
+
+test "on any voyage, a night goes as it would have until Inkling can smell the prawn" (seed: u16) {
+  var rng = random.new(seed)
+  var voyage = Voyage(seed)
+  while voyage.phase == :building {
+    if rng.chance(0.2) {
+      _ = voyage.obey(:fit(gates[rng.below(4)], latches[rng.below(4)]))
+    }
+
+    // This keeper goes for a trial whenever there's one within reach.
+    ideas = List.filled_by(8, _ => gentle_puzzle(voyage.mind.known, edit rng))
+    dinner = ideas.first_where(idea => not voyage.would_pass(idea).is_empty()) else ideas[0]
+    expect voyage.obey(:serve(dinner))
+
+    places = diversions.filter(place => voyage.can_hide_prawn(place))
+    for place in places { expect_night_as_told(voyage, place) }
+    if not places.is_empty() and rng.chance(0.3) {
+      expect voyage.obey(:hide_prawn(places[rng.below(places.size)]))
+    }
+
+    expect voyage.obey(:lights_out) and voyage.obey(:next_day)
+  }
+
+  expect voyage.prawns + voyage.days.count(day => day.prawn is not none)
+    == voyage.days.sum(day => day.passed.size)
+}
