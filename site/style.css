@@ -62,7 +62,8 @@ main {
 }
 
 /* Whatever gets the focus is scrolled clear of that button. */
-.panel:has(.pinned) :not(.pinned) { scroll-margin-bottom: 4.5rem; }
+.panel:has(.pinned) :not(.pinned, .pinned *) { scroll-margin-bottom: 4.5rem; }
+.panel:has(.prawn-picker) :not(.pinned, .pinned *) { scroll-margin-bottom: 8rem; }
 
 .mood-delighted { --mood: #ff7d8c; }
 .mood-amused { --mood: #fba24f; }

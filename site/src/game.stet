@@ -11,7 +11,7 @@ Save is Json
 const seed_count = 1_000_000
 
 var first_seed = Random.below(seed_count)
-live save = storage.slot("voyage", Save { seed: @first_seed }, on.outside_change: rewind())
+live save = storage.slot("voyage", Save { seed: @first_seed }, on.outside_change: keep_up())
 
 // The first ship is saved as soon as it's shown, or a reload would deal another. A save that can't
 // be read may be from another version, so that's left until the keeper gives an order.
@@ -25,6 +25,7 @@ pub live today = @now.days.last()
 // A dinner or a night is worked out all at once, and then told a beat or a visit at a time.
 pub var position: Size = 0
 pub var is_paused = false
+var story = story_of(@save.value)  // What `position` is a place in.
 
 live story_length = match @now.phase {
   :dinner => @today?.dinner.beats.size else 0
@@ -41,7 +42,7 @@ pub live beat: Beat? = if @now.phase == :dinner and @today is some(day) {
 }
 
 // The voyage as far as the keeper has seen it, so that no gauge gives away how a story ends.
-pub live told = if @is_telling { before_last_order(@save.value) } else { @now }
+pub live told = if @is_telling { before_last_order(story_of(@save.value)) } else { @now }
 
 pub live inspected: List<Visit> = if @now.phase == :morning and @today is some(day) {
   day.visits[..min(@position, day.visits.size)].list()
@@ -51,6 +52,16 @@ pub live inspected: List<Visit> = if @now.phase == :morning and @today is some(d
 
 pub live found = if @is_telling { @told.found() + finds(@inspected) } else { @now.found() }
 pub live mind = @beat?.mind else @inspected.last()?.attempt.beats.last()?.mind else @told.mind
+
+// A prawn is spent as the lights go out, so a morning doesn't wait for the end of its trail.
+pub live prawns = if @now.phase == :dinner { @told.prawns } else { @now.prawns }
+
+// Choosing where to hide a prawn starts no story, so the dinner before it is still the one to tell.
+fn story_of(saved: Save) -> Save {
+  var orders = copy saved.orders
+  while orders.last() is some(:hide_prawn(_)) { _ = orders.pop() }
+  Save { ..saved, orders }
+}
 
 fn before_last_order(saved: Save) -> Voyage {
   Voyage(saved.seed, orders: saved.orders[..saved.orders.size - 1])
@@ -62,7 +73,7 @@ pub fn give(order: Order) {
   if not save_over(Save { seed: @save.value.seed, orders: @save.value.orders + [order] }) { return }
 
   // On a small screen, the button may have been a long way below the picture.
-  if order is not :fit(_, _) { Window.scroll_into_view("stage") }
+  if order is not :fit(_, _) | :hide_prawn(_) { Window.scroll_into_view("stage") }
 }
 
 // Returns false if another tab got in first.
@@ -78,8 +89,16 @@ fn save_over(next: Save) -> Bool {
     true
   })
 
-  rewind()
+  keep_up()
   is_saved
+}
+
+// A new story is told from its start.
+fn keep_up() {
+  latest = story_of(@save.value)
+  if latest == @story { return }
+  @story = latest
+  rewind()
 }
 
 pub fn rewind() {

@@ -2,7 +2,7 @@
 import json
 import random
 import test_tabs { BrowserTab, css }
-import ./playing { follow_the_marks, set_sail }
+import ./playing { evening_with_a_prawn, follow_the_marks, hide_prawn, set_sail }
 import ./rules/draft { Draft, Row }
 import ./rules/samples { random_puzzle }
 
@@ -62,5 +62,35 @@ test "nothing covers the control that has the keyboard's focus, at any time of d
     follow_the_marks(tab)
     expect_focus_in_sight(tab)
     tab.click(css(".onward"))
+  }
+}
+
+test "on any screen, the prawn's choice is in sight with the lights' button, and covers no control" {
+  set_time_limit(120s)
+  tab = evening_with_a_prawn()
+  for (width, height) in screens {
+    tab.resize(width, height)
+    tab.scroll_by(css(".page"), 0.0, -5000.0)
+    tab.focus("New voyage")
+    for control in ["Steps so far", "Watch again"] {
+      tab.press("tab")
+      expect tab.is_focused(control)
+      expect not tab.bounding_box(css(".pinned")).overlaps(tab.bounding_box(control))
+    }
+
+    for control in ["Hide a prawn", "Turn out the lights"] {
+      tab.press("tab")
+      box = tab.bounding_box(control)
+      expect tab.is_focused(control) and box.y + box.height <= F64(height)
+      expect tab.bounding_box("Hide a prawn").y >= 0.0
+    }
+
+    tab.click("Hide a prawn")
+    list = tab.bounding_box(css(".hiding-places"))
+    expect list.x >= 0.0 and list.x + list.width <= F64(width)
+    expect list.y >= 0.0 and list.y + list.height <= F64(height)
+    tab.press("escape")
+    hide_prawn(tab, "Flag locker")
+    expect not tab.overflows_horizontally(css("html"))
   }
 }

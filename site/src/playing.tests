@@ -8,11 +8,7 @@ import ./rules/voyage { Order }
 pub fn orders_for(dinners: [Str]) -> List<Order> {
   var orders = List<Order>()
   for dinner in dinners {
-    orders.extend([
-      :serve(puzzle_named(dinner)),
-      :lights_out,
-      :next_day,
-    ])
+    orders.extend([:serve(puzzle_named(dinner)), :lights_out, :next_day])
   }
 
   orders
@@ -42,9 +38,26 @@ pub fn fasten(tab: BrowserTab, side: Str, vessel: Int, latch: Str) {
 }
 
 pub fn serve_and_sleep(tab: BrowserTab) {
+  serve(tab)
+  tab.click("Turn out the lights")
+}
+
+pub fn serve(tab: BrowserTab) {
   tab.click("Lower it into the tank")
   tab.click("Skip to the end")
-  tab.click("Turn out the lights")
+}
+
+pub fn hide_prawn(tab: BrowserTab, place: Str) {
+  tab.click("Hide a prawn")
+  tab.click(css("[role=option]", showing: place))
+}
+
+// Day 3's verdict on seed 7, after a plain tube, with the knot trial's prawn in hand.
+pub fn evening_with_a_prawn() -> BrowserTab {
+  tab = set_sail(dinners: ["box", "box+knot"], seed: 7)
+  build(tab, ["flap tube"])
+  serve(tab)
+  tab
 }
 
 pub fn follow_the_marks(tab: BrowserTab) {

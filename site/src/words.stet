@@ -4,7 +4,7 @@ import ./rules/novelty { Pairing }
 import ./rules/pieces { Latch, Piece }
 import ./rules/puzzle { Layer, Puzzle }
 import ./rules/scene { Thing }
-import ./rules/ship { Ship }
+import ./rules/ship { Place, Ship }
 import ./rules/trials { Trial }
 import ./rules/voyage { Day }
 
@@ -22,6 +22,9 @@ pub fn pairing_name(pairing: Pairing) -> Text {
     :latch(latch) => "{latch.name} on {pairing.vessel.name}"
   }
 }
+
+// Where a place is, as the picture of the ship names it.
+pub fn room_name(place: Place) -> Str { ["tank", "laboratory", "store", "deck"][place.room] }
 
 fn trial_latch(trial: Trial, ship: Ship) -> Latch {
   trial.latch(ship) else panic("the {trial.place.label} was dealt no latch")

@@ -124,10 +124,16 @@ pub view Crab() {
 
 pub view Prawn() {
   <g class="prawn">
-    <path class="feelers" d="M -17 -13 q -8 8 -4 22 M -17 -13 q -2 9 5 16 M -4 -4 l -2 6 M 2 -3 l -2 6 M 6 0 l -4 4"/>
+    <path
+      class="feelers"
+      d="M -17 -13 q -8 8 -4 22 M -17 -13 q -2 9 5 16 M -4 -4 l -2 6 M 2 -3 l -2 6 M 6 0 l -4 4"
+    />
     <path d="M 1 15 l -11 -5 q -2 5 2 7 q -3 4 1 7 l 9 -5 Z"/>
     <path d="M -21 -15 Q -6 -23 7 -18 C 27 -10 25 20 1 20 v -6 C 12 12 11 -3 0 -4 Q -13 -4 -21 -15 Z"/>
-    <path class="bands" d="M 3 -19 q 2 8 -2 15 M 15 -12 q -2 7 -9 10 M 20 1 q -5 3 -11 3 M 16 13 q -6 0 -9 -4"/>
+    <path
+      class="bands"
+      d="M 3 -19 q 2 8 -2 15 M 15 -12 q -2 7 -9 10 M 20 1 q -5 3 -11 3 M 16 13 q -6 0 -9 -4"
+    />
     <circle cx="-10" cy="-14" r="2" fill="#1c2733"/>
   </g>
 }

@@ -23,6 +23,7 @@ li { margin: 0; }
   border-top: 1px solid #cdbf9f;
   font-size: 0.85rem;
 }
+.steps:has(~ .pinned :global(.prawn-picker)) { max-height: calc(100dvh - 9.5rem); }
 .steps li {
   display: grid;
   grid-template-columns: 2.9rem 1fr;
@@ -32,6 +33,8 @@ li { margin: 0; }
 .steps small { font-size: 0.65rem; letter-spacing: 0.04em; text-transform: uppercase; }
 .steps .dead_end { color: #6f6553; }
 .steps .discovery { border-radius: 0.4rem; background: #ffe08a; font-weight: 700; }
+
+.pinned { display: grid; gap: 0.5rem; background: #faf3e3; }
 
 .thought {
   --badge-size: clamp(1.1rem, 3.2vw, 2.5rem);

@@ -6,6 +6,7 @@ import ../rules/scene { Scene, Thing }
 import ../rules/voyage { Day }
 import ../words
 import ./forecast { Tally }
+import ./prawn { PrawnPicker }
 import ./trials { Reward }
 
 pub view Dinner(day: Day) {
@@ -46,9 +47,14 @@ pub view Dinner(day: Day) {
     }
     <Steps beats={day.dinner.beats}/>
     <div class="row"><button class="small" on.click={game.rewind()}>"Watch again"</button></div>
-    <button class="primary onward pinned" autofocus={@has_focus} on.click={game.give(:lights_out)}>
-      "Turn out the lights"
-    </button>
+
+    // The choice is pinned with the button, so that the lights can't go out with it out of sight.
+    <div class="pinned">
+      if game.now.prawns > 0 { <PrawnPicker/> }
+      <button class="primary onward" autofocus={@has_focus} on.click={game.give(:lights_out)}>
+        "Turn out the lights"
+      </button>
+    </div>
   }
 }
 

@@ -9,7 +9,7 @@ pub view Trials() {
   <section class="trials">
     <header>
       <h2>"The scientist’s trials"</h2>
-      <p class="prawns"><PrawnBadge/>"{game.told.prawns.with_noun("prawn", "prawns")} in hand"</p>
+      <p class="prawns"><PrawnBadge/>"{game.prawns.with_noun("prawn", "prawns")} in hand"</p>
     </header>
     <ol>
       for trial in Trial.all {

@@ -1,0 +1,38 @@
+// Choosing where to hide a prawn tonight.
+import widgets/menus
+import ../art/hardware { PrawnBadge }
+import ../game
+import ../rules/ship { diversions, gates }
+import ../words { capitalized, room_name }
+import ./route { Needs }
+
+pub view PrawnPicker() {
+  live places = diversions.filter(place => game.now.can_hide_prawn(place))
+  live chosen = game.now.hiding_place
+
+  <div class="prawn-picker">
+    <PrawnBadge/>
+    if @places.is_empty() {
+      <p>"Every place has been raided, so there’s nowhere to hide a prawn."</p>
+    } else {
+      <strong aria-hidden="true">"Hide a prawn"</strong>
+      <menus.Select aria-label="Hide a prawn" popup_class="hiding-places dark">
+        view label() { {capitalized(@chosen?.label else "not tonight")} }
+        <menus.Option selected={@chosen is none} on.click={game.give(:hide_prawn(none))}>
+          "Not tonight"
+        </menus.Option>
+        for place in @places {
+          <menus.Option selected={@chosen == place} on.click={game.give(:hide_prawn(place))}>
+            <span class="place">
+              <b>{capitalized(place.label)}</b>
+              <small>
+                "{capitalized(room_name(place))}, beyond the {gates[place.room - 1].label}"
+              </small>
+            </span>
+            <Needs place={place}/>
+          </menus.Option>
+        }
+      </menus.Select>
+    }
+  </div>
+}
