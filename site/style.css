@@ -65,6 +65,20 @@ main {
 .panel:has(.pinned) :not(.pinned, .pinned *) { scroll-margin-bottom: 4.5rem; }
 .panel:has(.prawn-picker) :not(.pinned, .pinned *) { scroll-margin-bottom: 8rem; }
 
+/* A line in a panel about a prawn, with its picture. */
+.reward, .prawn-news {
+  --badge-size: 1.6rem;
+  display: flex;
+  align-items: center;
+  gap: 0.5rem;
+  padding: 0.4rem 0.6rem;
+  border-radius: 0.4rem;
+  background: #d8eaf2;
+  color: #0f4660;
+  font-size: 0.82rem;
+  font-weight: 600;
+}
+
 .mood-delighted { --mood: #ff7d8c; }
 .mood-amused { --mood: #fba24f; }
 .mood-bored { --mood: #b79c94; }

@@ -25,7 +25,7 @@ view Page() {
       <section class="panel light" tabindex="-1">
         match (game.now.phase, game.today) {
           (:dinner, some(day)) => <Dinner day={day}/>
-          (:morning, some(day)) => <Morning visits={day.visits}/>
+          (:morning, some(day)) => <Morning visits={day.visits} prawn={day.prawn}/>
           (:over(ending), _) => <Farewell ending={ending} on.restart={start_over()}/>
           else => <Builder/>
         }

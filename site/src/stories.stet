@@ -1,6 +1,6 @@
 // What the keeper finds in the morning.
 import ./rules/attempt { Attempt }
-import ./rules/night { Visit }
+import ./rules/night { Visit, fate }
 import ./rules/ship { Place }
 import ./words { listed }
 
@@ -59,4 +59,13 @@ pub fn lesson(attempt: Attempt) -> Text? {
   moves = attempt.discoveries()
   if moves.is_empty() { return none }
   "It taught itself {listed(moves.map(move => "to {move.name}"))}."
+}
+
+// What became of the night's prawn.
+pub fn prawn_news(night: [Visit], prawn: Place) -> Text {
+  match fate(night, prawn) {
+    :eaten => "The prawn in the {prawn.label} was eaten."
+    :tried_for => "The prawn in the {prawn.label} was tried for in vain."
+    :never_reached => "The prawn in the {prawn.label} was never reached."
+  }
 }

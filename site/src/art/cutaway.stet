@@ -3,7 +3,7 @@ import ../rules/puzzle { Puzzle }
 import ../rules/scene { Scene }
 import ../rules/ship { Place, Ship }
 import ./cabins { Cabins, Harbor, Horizon }
-import ./fixtures { Fixture }
+import ./fixtures { Fixture, HiddenPrawn }
 import ./octopus { Octopus }
 import ./point { Point }
 import ./pose { Activity, Pose }
@@ -17,12 +17,15 @@ pub view Cutaway(
   inkling: Whereabouts,
   open: [Place] = [],
   trails: [Place] = [],
+  prawn: Place? = none,
 ) {
+  live prawn_note = prawn.map(place => ", with a prawn hidden in the {place.label}") else ""
+
   <svg
     class="cutaway"
     viewBox="0 0 960 600"
     role="img"
-    aria-label="The ship’s laboratory, store and deck"
+    aria-label="The ship’s laboratory, store and deck{@prawn_note}"
   >
     <Horizon/>
     if inkling == :in_port { <Harbor/> }
@@ -54,6 +57,7 @@ pub view Cutaway(
         is_found={found.has(place)}
       />
     }
+    if prawn is some(place) { <HiddenPrawn place={place} is_eaten={open.has(place)}/> }
   </svg>
 }
 

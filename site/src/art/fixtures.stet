@@ -37,6 +37,24 @@ pub view Fixture(place: Place, fastening: Layer, is_open: Bool, is_found: Bool) 
   </g>
 }
 
+// A tag on the place where a prawn was hidden. The prawn fades once it's been eaten.
+pub view HiddenPrawn(place: Place, is_eaten: Bool) {
+  // On a phone, the air vent's marker would cover a tag below the flag locker.
+  live offset = if place == :flag_locker { Point(68, -32) } else { Point(48, 30) }
+
+  <g
+    class="hidden-prawn in-{place.name}"
+    class.eaten={is_eaten}
+    transform="translate({position(place).pair()})"
+  >
+    <path d="M {(@offset * 0.2).pair()} L {@offset.pair()}" stroke="#f2503f" stroke-width="5"/>
+    <g transform="translate({@offset.pair()})">
+      <circle r="30" fill="#123c4f" stroke="#f2503f" stroke-width="5"/>
+      <g class="morsel" transform="scale(0.92)"><hardware.Prawn/></g>
+    </g>
+  </g>
+}
+
 view Body(place: Place) {
   match place {
     :tank_lid => <rect

@@ -2,13 +2,14 @@
 // the marks as far as the next one.
 import ../art/cutaway { Cutaway }
 import ../art/fixtures
-import ../art/hardware { Badge }
+import ../art/hardware { Badge, PrawnBadge }
 import ../game
 import ../rules/night { Visit }
+import ../rules/ship { Place }
 import ../stories
 import ../words { capitalized }
 
-pub view WetMarks(visits: [Visit]) {
+pub view WetMarks(visits: [Visit], prawn: Place?) {
   live in_sight = visits[..min(game.position + 1, visits.size)].map(visit => visit.place)
 
   <Cutaway
@@ -17,6 +18,7 @@ pub view WetMarks(visits: [Visit]) {
     inkling={if game.now.ending() == :escaped { :missing } else { :in_tank }}
     open={game.inspected.filter(visit => visit.attempt.is_solved).map(visit => visit.place)}
     trails={@in_sight}
+    prawn={prawn}
   />
   for index, place in @in_sight key index {
     spot = fixtures.position(place)
@@ -37,7 +39,7 @@ pub view WetMarks(visits: [Visit]) {
   <div class="nightfall" aria-hidden="true">"That night…"</div>
 }
 
-pub view Morning(visits: [Visit]) {
+pub view Morning(visits: [Visit], prawn: Place?) {
   <h2>"The next morning"</h2>
   <p class="muted">"There are wet marks on the glass. Where did Inkling go?"</p>
   <ol class="clues" aria-live="polite">
@@ -45,6 +47,16 @@ pub view Morning(visits: [Visit]) {
       <Clue number={index + 1} visit={visit} text={stories.clue(visits, index)}/>
     }
   </ol>
+  if prawn is some(place) {
+    <p class="prawn-news" role="status">
+      <PrawnBadge/>
+      if game.is_telling {
+        "You hid a prawn in the {place.label}."
+      } else {
+        {stories.prawn_news(visits, place)}
+      }
+    </p>
+  }
   if game.is_telling {
     <button class="follow" autofocus on.click={game.advance()}>"Follow the marks"</button>
   } else {

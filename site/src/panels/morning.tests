@@ -1,5 +1,8 @@
 import test_tabs { BrowserTab, css }
-import ../playing { build, follow_the_marks, live_a_day, serve_and_sleep, set_sail }
+import ../playing {
+  build, evening_with_a_prawn, fasten, follow_the_marks, hide_prawn, live_a_day, serve,
+  serve_and_sleep, set_sail,
+}
 
 with test_tabs
 
@@ -76,4 +79,47 @@ test "the marks lead on past a spare latch, even before the next place is inspec
   follow_the_marks(tab)
   expect tab.texts(css(".clues h3")) == ["Tank lid", "Ink bottle"]
   expect tab.texts(css(".clues p"))[..2] == at_the_lid
+}
+
+test "the picture shows where the prawn was, and only the trail's end tells what became of it" {
+  (place, name, second_stop, ending): (Str, Str, Str, Str) = each(
+    ("Radio cabinet", "radio", "Radio cabinet", "was eaten"),
+    ("Biscuit jar", "biscuit_jar", "Biscuit jar", "was tried for in vain"),
+    ("Crab barrel", "crab_barrel", "Air vent", "was never reached"),
+  )
+
+  label = place.lower_ascii()
+  tab = evening_with_a_prawn()
+  hide_prawn(tab, place)
+  tab.click("Turn out the lights")
+  for _ in 0..2 {
+    expect tab.texts(css(".prawn-news")) == ["You hid a prawn in the {label}."]
+    expect tab.count(css(".hidden-prawn.in-{name}")) == 1 and tab.count(css(".eaten")) == 0
+    tab.click("Follow the marks")
+  }
+
+  expect tab.texts(css(".clues h3")) == ["Tank lid", second_stop]
+  expect tab.texts(css(".prawn-news")) == ["The prawn in the {label} {ending}."]
+  expect tab.count(css(".hidden-prawn.in-{name}")) == 1
+  expect tab.count(css(".eaten")) == (if name == "radio" { 1 } else { 0 })
+
+  tab.click("Start day 4")
+  tab.click("Mischief")
+  expect tab.texts(css(".mischief .done h3")).has(place) == (name == "radio")
+  expect tab.is_visible("0 prawns in hand")
+  serve_and_sleep(tab)
+  expect tab.count(css(".hidden-prawn, .prawn-news")) == 0
+}
+
+test "a prawn can teach it a move" {
+  tab = set_sail(dinners: ["box", "box+knot"], seed: 7)
+  build(tab, ["sliding box"])
+  fasten(tab, "Upper", 1, "Knot")
+  serve(tab)
+  hide_prawn(tab, "Chart tube")
+  tab.click("Turn out the lights")
+  follow_the_marks(tab)
+  expect tab.texts(css(".clues h3")) == ["Tank lid", "Chart tube"]
+  expect tab.texts(css(".lesson")) == ["It taught itself to squeeze."]
+  expect tab.texts(css(".prawn-news")) == ["The prawn in the chart tube was eaten."]
 }

@@ -9,6 +9,7 @@ import ../rules/novelty { Pairing, all_partners }
 import ../rules/pieces { Piece, vessels }
 import ../rules/ship { diversions, gates }
 import ../rules/trials { Trial }
+import ../stories { prawn_news }
 import ../words { capitalized, pairing_name, puzzle_name, trial_names }
 import ./route { Needs }
 
@@ -111,7 +112,7 @@ view Mischief() {
   </ul>
 }
 
-data Entry { day: Int, dinner: Text, mood: Text, trials: Text, night: Text }
+data Entry { day: Int, dinner: Text, mood: Text, trials: Text, night: Text, prawn: Text }
 Entry is Fields
 
 view Logbook() {
@@ -123,6 +124,7 @@ view Logbook() {
       mood: capitalized(day.mood.name),
       trials: trial_news(day.passed, index + 1),
       night: day.visits.filter_map(news).join(" "),
+      prawn: day.prawn.map(place => prawn_news(day.visits, place)) else "",
     }
   })
 
@@ -132,6 +134,7 @@ view Logbook() {
     data_table.column("mood", "Mood", width: 130),
     data_table.column("trials", "Trials", sortable: false),
     data_table.column("night", "Night", sortable: false),
+    data_table.column("prawn", "Prawn", sortable: false),
   ]
   live table = data_table.table(@entries, entry => "{entry.day}", @columns, is_paged: false)
 

@@ -1,5 +1,5 @@
 import test_tabs { css }
-import ../playing { serve_and_sleep, set_sail }
+import ../playing { evening_with_a_prawn, follow_the_marks, hide_prawn, serve_and_sleep, set_sail }
 
 with test_tabs
 
@@ -46,15 +46,31 @@ test "the log has each day, but not a night whose marks haven't been followed" {
     "Delighted",
     "",
     "Tried the tank lid.",
+    "",
     "2",
     "A crab in a sliding box",
     "Amused",
     "",
     "Opened the tank lid.",
+    "",
     "3",
     "A crab in a plugged flask, in a sliding box",
     "Bored",
     "Missed the padlock trial.",
     "",
+    "",
   ]
+}
+
+test "the log has a night's prawn only once its trail has been followed" {
+  tab = evening_with_a_prawn()
+  tab.click("Log")
+  hide_prawn(tab, "Radio cabinet")
+  prawns = css("tbody tr > :nth-child(6)")
+  expect tab.texts(prawns) == ["", "", ""]
+  tab.click("Turn out the lights")
+  tab.click("Follow the marks")
+  expect tab.texts(prawns) == ["", "", ""]
+  follow_the_marks(tab)
+  expect tab.texts(prawns) == ["", "", "The prawn in the radio cabinet was eaten."]
 }

@@ -13,7 +13,7 @@ import ./morning { WetMarks }
 pub view Stage() {
   <div class="stage" id="stage">
     if game.now.phase == :morning and game.today is some(day) {
-      <WetMarks visits={day.visits}/>
+      <WetMarks visits={day.visits} prawn={day.prawn}/>
     } else if game.now.phase is :over(ending) {
       <Cutaway
         ship={game.now.ship}

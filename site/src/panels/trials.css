@@ -18,19 +18,6 @@ small { display: flex; align-items: center; gap: 0.2rem; color: #a9c0cc; }
 .is-missed h3 { color: #a9c0cc; text-decoration: line-through; }
 .is-missed .pieces { opacity: 0.35; filter: grayscale(1); }
 
-.reward {
-  --badge-size: 1.6rem;
-  display: flex;
-  align-items: center;
-  gap: 0.5rem;
-  padding: 0.4rem 0.6rem;
-  border-radius: 0.4rem;
-  background: #d8eaf2;
-  color: #0f4660;
-  font-size: 0.82rem;
-  font-weight: 600;
-}
-
 @media (max-width: 75rem) {
   .trials { flex-direction: column; align-items: stretch; }
   header { display: flex; flex-wrap: wrap; justify-content: space-between; }
