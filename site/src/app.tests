@@ -34,6 +34,10 @@ test "a spare latch in the nick of time gets the octopus to port" {
 
   // The one dull day was the seventh, since it had taught itself the clip the night before.
   expect tab.texts(css(".summary dd")) == ["12", "6 of 8", "5 of 7", "4", "7", "1", "0"]
+
+  // The fifth dinner had a hook on a jar, which is this ship's third trial.
+  expect tab.texts(css(".score strong, .score p"))
+    == ["2 stars", "1 of 4 trials passed", "Best in this browser: 2 stars"]
 }
 
 test "a keeper who teaches every move finds the tank empty" {

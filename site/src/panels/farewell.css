@@ -6,3 +6,19 @@
   border-top: 1px solid #e2d6b9;
 }
 dd { margin: 0; font-weight: 700; }
+
+.score {
+  display: grid;
+  justify-items: center;
+  gap: 0.1rem;
+  padding: 0.8rem;
+  border-radius: 0.75rem;
+  background: #0f2b3b;
+  color: #ffe9cf;
+}
+.score strong { font-family: var(--font-heading); font-size: 1.2rem; }
+.score p { color: #a9c0cc; font-size: 0.85rem; }
+.stars { display: flex; gap: 0.3rem; color: #4f7184; }
+.stars :global(svg) { width: 2.2rem; height: 2.2rem; }
+.earned { color: #ffc933; }
+.earned :global(svg) { fill: currentColor; }

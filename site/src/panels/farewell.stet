@@ -1,9 +1,12 @@
 // How the voyage ended.
+import icons { Icon }
+import ../best
 import ../game
 import ../rules/novelty { Mood }
 import ../rules/pieces { Move }
 import ../rules/ship { diversions }
-import ../rules/voyage { Ending }
+import ../rules/trials { Trial }
+import ../rules/voyage { Ending, most_stars }
 
 table headline(ending: Ending) -> Str {
   :in_port  => "Land ho!"
@@ -22,6 +25,7 @@ table epilogue(ending: Ending, spirits: Int) -> Str {
 pub view Farewell(ending: Ending, on.restart) {
   <h2>{headline(ending)}</h2>
   <p role="status">{epilogue(ending, game.now.spirits)}</p>
+  <Score/>
   <dl class="summary">
     <div><dt>"Days aboard"</dt><dd>"{game.now.days.size}"</dd></div>
     <div><dt>"Moves learned"</dt><dd>"{game.mind.known.size} of {Move.all.size}"</dd></div>
@@ -36,6 +40,19 @@ pub view Farewell(ending: Ending, on.restart) {
     }
   </dl>
 
-  // This isn't where the last button was, so that a double click can't skip the ending.
+  // This may appear where the last button was, but Stet drops the rest of a double click.
   <button class="primary" on.click={on.restart()}>"Sail again"</button>
+}
+
+view Score() {
+  live stars = game.now.stars()
+
+  <div class="score">
+    <div class="stars" aria-hidden="true">
+      for star in 0..most_stars { <span class.earned={star < @stars}><Icon name={icons.star}/></span> }
+    </div>
+    <strong>if @stars == 0 { "No stars" } else { {@stars.with_noun("star", "stars")} }</strong>
+    <p>"{game.now.trials_passed()} of {Trial.all.size} trials passed"</p>
+    <p>"Best in this browser: {best.stars.with_noun("star", "stars")}"</p>
+  </div>
 }

@@ -3,6 +3,9 @@ import ../playing {
   build, evening_with_a_prawn, fasten, follow_the_marks, hide_prawn, orders_for, save_text, serve,
   set_sail,
 }
+import ../rules/samples { puzzle_named }
+import ../rules/ship { Place }
+import ../rules/voyage { Order }
 
 with test_tabs
 
@@ -105,4 +108,21 @@ test "a prawn can be hidden by keyboard" {
   expect choice(tab) == ["Radio cabinet"] and tab.is_focused("Hide a prawn")
   for key in ["tab", "enter"] { tab.press(key) }
   expect tab.is_visible("The next morning") and tab.is_visible("0 prawns in hand")
+}
+
+test "the keeper is told when there's a prawn, but nowhere left to hide it" {
+  var orders: List<Order> = [:fit(:deck_hatch, :hook), :fit(:tank_lid, :clip)]
+  orders += orders_for([
+    "box", "tube", "flask", "jar", "flask+clip jar", "flask+knot flask", "jar+padlock",
+    "jar tube tube",
+  ])
+  for (dinner, place) in [("box+hook", Place.paint_can), ("flask", Place.flag_locker)] {
+    orders.extend([:serve(puzzle_named(dinner)), :hide_prawn(place), :lights_out, :next_day])
+  }
+
+  tab = set_sail()
+  tab.store(:local, "voyage", save_text(7, orders))
+  serve(tab)
+  expect tab.is_visible("1 prawn in hand") and choice(tab).is_empty()
+  expect tab.is_visible("Every place has been raided, so there’s nowhere to hide a prawn.")
 }

@@ -2,7 +2,8 @@
 import random
 import ./pieces { Latch, Move, Piece, Vessel, latches, vessels }
 import ./puzzle { Layer, Puzzle, max_layers }
-import ./voyage { Voyage }
+import ./ship { Place }
+import ./voyage { Order, Voyage }
 
 // The layers go from the outside in, each with its upper latch first, as in "box+knot+hook flask".
 pub fn puzzle_named(name: Str) -> Puzzle { Puzzle { layers: name.words().list().map(layer_named) } }
@@ -67,4 +68,31 @@ pub fn dine(earlier: [Str], dinner: Str) -> Voyage {
 
   expect voyage.obey(:serve(puzzle_named(dinner)))
   voyage
+}
+
+// The ticket's five-star voyage on seed 7. Without its prawns, it ends on the tenth night.
+pub fn five_star_orders(has_prawns: Bool) -> List<Order> {
+  days: List<(Text, Place?)> = [
+    ("box", none),
+    ("tube", none),
+    ("box+knot", none),
+    ("jar", none),
+    ("flask+clip jar", none),
+    ("flask+knot flask", none),
+    ("jar+padlock", none),
+    ("jar tube tube", none),
+    ("box+hook", none),
+    ("tube+clip flask+padlock", :crab_barrel),
+    ("tube+padlock+hook box", :paint_can),
+    ("tube jar+clip box", :flag_locker),
+  ]
+
+  var orders: List<Order> = [:fit(:deck_hatch, :hook), :fit(:tank_lid, :clip)]
+  for (dinner, prawn) in days[..if has_prawns { 12 } else { 10 }] {
+    orders.push(:serve(puzzle_named(dinner)))
+    if has_prawns and prawn is not none { orders.push(:hide_prawn(prawn)) }
+    orders.extend([:lights_out, :next_day])
+  }
+
+  orders
 }

@@ -16,6 +16,9 @@ const spare_latches = 2
 
 pub type Spirits = Int where 0 <= it <= 100
 
+pub const most_stars = 5
+pub type Stars = Int where 0 <= it <= most_stars
+
 pub type Order = serve(Puzzle) | lights_out | next_day | fit(Place, Latch) | hide_prawn(Place?)
 pub Order is Json
 
@@ -354,6 +357,8 @@ pub fn Voyage.standing(self, trial: Trial) -> Standing {
   if @days.size < trial.due { :open } else { :missed }
 }
 
+pub fn Voyage.trials_passed(self) -> Int { Trial.all.count(trial => has_passed(@days, trial)) }
+
 // How many dead ends it will put up with at dinner.
 pub fn Voyage.patience(self) -> Int { 5 + @spirits / 20 }
 
@@ -376,4 +381,14 @@ pub fn Voyage.ending(self) -> Ending? {
   if @spirits == 0 { return :released }
   if @days.size == days_to_port { return :in_port }
   none
+}
+
+pub fn Voyage.stars(self) -> Stars {
+  // Only reaching port earns any, and a trial's star is kept whether or not its prawn was spent.
+  claim (result > 0) == (@phase == :over(:in_port))
+  claim if result > 0 {
+    result == 1 + @prawns + @days.count(day => day.prawn is not none)
+  }
+
+  if @phase == :over(:in_port) { 1 + @trials_passed() } else { 0 }
 }

@@ -1,7 +1,7 @@
 import random
 import ./pieces { Vessel }
 import ./puzzle { Layer }
-import ./samples { gentle_puzzle, random_puzzle }
+import ./samples { five_star_orders, gentle_puzzle, random_puzzle }
 
 fn nest(vessels: [Vessel]) -> Puzzle { Puzzle { layers: vessels.map(vessel => Layer { vessel }) } }
 
@@ -73,4 +73,18 @@ test "a dinner that's too hard has one new move, and takes all of the day's pati
       expect day.novelty.moves.size == 1 and dead_ends(day.dinner.beats) == patience
     }
   }
+}
+
+test "four trials and three prawns bring it to port with five stars" {
+  voyage = Voyage(7, orders: five_star_orders(true))
+  expect voyage.phase == :over(:in_port) and voyage.spirits == 93
+  expect voyage.prawns == 1 and voyage.stars() == 5
+  expect voyage.days[11].visits.map(visit => (visit.place, visit.attempt.is_solved))
+    == [(:tank_lid, true), (:air_vent, true), (:deck_hatch, true), (:flag_locker, true)]
+}
+
+test "the same dinners with no prawn lose it on the tenth night, and earn no stars" {
+  voyage = Voyage(7, orders: five_star_orders(false))
+  expect voyage.phase == :over(:escaped) and voyage.days.size == 10
+  expect voyage.trials_passed() == 4 and voyage.stars() == 0
 }
