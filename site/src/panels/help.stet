@@ -1,8 +1,9 @@
 // How to play.
 import widgets/dialog
 import ../rules/novelty { Mood, amused_from, delighted_from, points_for_move }
+import ../rules/trials { Trial }
 import ../rules/voyage { days_to_port }
-import ../words { capitalized }
+import ../words { capitalized, listed }
 
 pub view Welcome() {
   <p class="welcome">
@@ -37,6 +38,26 @@ pub view Help(on.close) {
       <strong>"Keep a secret or two. "</strong>
       "Fit your spare latches with moves that you don’t mean to teach. The voyage is lost if Inkling"
       " reaches the sea, or if its spirits fall to 0."
+    </p>
+    <p>
+      <strong>"Pass the scientist’s trials. "</strong>
+      "Each asks for one latch on one vessel, copied from a place on the ship, and they’re due on days"
+      " {listed(Trial.all.map(trial => "{trial.due}"))}. The first dinner that Inkling solves with that pair, in any layer, on or before"
+      " that day, passes the trial and earns a prawn. A dinner that bores it counts, but a sulk or a night’s"
+      " work doesn’t. One dinner can pass several, and a missed trial costs nothing else."
+    </p>
+    <p>
+      <strong>"Steer the night with a prawn. "</strong>
+      "After dinner, you can hide one in a mischief place that hasn’t been raided, and change your mind until"
+      " the lights go out. It’s then spent, eaten or not. Inkling can’t smell it from another room. But once"
+      " it’s in that room, and isn’t tired out, it goes there before anything else, even the sea. It plans or"
+      " guesses as usual, and keeps what it learns. If it gets in, it eats the prawn and the place is raided."
+      " Either way, the night ends there."
+    </p>
+    <p>
+      <strong>"Earn your stars. "</strong>
+      "Reaching port earns one, and each trial passed earns one more. A lost voyage earns none. This browser"
+      " remembers your best."
     </p>
     <button class="primary" on.click={on.close()}>"Back to the tank"</button>
   </dialog.Dialog>

@@ -22,3 +22,16 @@ test "the help gives each mood's cause and effect" {
   tab.click("Back to the tank")
   expect tab.count(css("dialog")) == 0
 }
+
+test "the help explains the trials, the prawns and the stars, and can be read to its end on a phone" {
+  tab = set_sail()
+  tab.resize(360, 640)
+  tab.click("How to play")
+  expect tab.texts(css("dialog p strong"))[3..]
+    == ["Pass the scientist’s trials.", "Steer the night with a prawn.", "Earn your stars."]
+  expect tab.has_text(css("dialog"), "they’re due on days 3, 5, 7 and 9.")
+  expect tab.bounding_box(css("dialog h2")).y >= 0.0
+  tab.scroll_by(css("dialog"), 0.0, 5000.0)
+  button = tab.bounding_box("Back to the tank")
+  expect button.y + button.height <= 640.0
+}
