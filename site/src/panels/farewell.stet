@@ -49,9 +49,13 @@ view Score() {
 
   <div class="score">
     <div class="stars" aria-hidden="true">
-      for star in 0..most_stars { <span class.earned={star < @stars}><Icon name={icons.star}/></span> }
+      for star in 0..most_stars {
+        <span class.earned={star < @stars}><Icon name={icons.star}/></span>
+      }
     </div>
-    <strong>if @stars == 0 { "No stars" } else { {@stars.with_noun("star", "stars")} }</strong>
+    <strong>
+      if @stars == 0 { "No stars" } else { {@stars.with_noun("star", "stars")} }
+    </strong>
     <p>"{game.now.trials_passed()} of {Trial.all.size} trials passed"</p>
     <p>"Best in this browser: {best.stars.with_noun("star", "stars")}"</p>
   </div>

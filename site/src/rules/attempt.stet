@@ -3,7 +3,7 @@ import ./mind { Lesson, Mind, knows_all }
 import ./options { has_guess, has_known_opening, is_fresh_guess, is_learned, is_wrong }
 import ./pieces { Move, Piece }
 import ./planner
-import ./puzzle { Puzzle }
+import ./puzzle { Part, Puzzle }
 import ./scene { Scene, Step, work_left }
 import ./solvable
 
@@ -20,6 +20,12 @@ pub type Attempt {
   // "Solved" means that an arm holds the crab.
   claim @is_solved == scene_after(@puzzle, @beats).holds(:crab)
   claim if @is_solved { @puzzle.flaw() is none }
+  // By then, it has undone every latch and cover.
+  claim if @is_solved {
+    every part: Part {
+      @puzzle.piece(part) is none or scene_after(@puzzle, @beats).undone.has(part)
+    }
+  }
 
 pub spec fn scene_after(puzzle: Puzzle, beats: [Beat]) -> Scene {
   beats.last()?.scene else Scene(puzzle)

@@ -40,6 +40,25 @@ pub spec fn has_found(visits: [Visit], place: Place) -> Bool {
   }
 }
 
+// Whether each visit came after it had opened every gate between the tank and that place.
+pub spec fn goes_by_the_gates(visits: [Visit]) -> Bool {
+  every index, visit in visits {
+    every gate in 0..visit.place.room { has_opened(visits[..index], gates[gate]) }
+  }
+}
+
+// Whether it went to the prawn's place just when it had got into that room, and went no farther.
+pub spec fn follows_its_nose(visits: [Visit], prawn: Place) -> Bool {
+  every index, visit in visits {
+    (visit.place == prawn) == leads_into(visits[..index], prawn.room)
+      and if visit.place == prawn {
+        index == visits.size - 1
+      } else {
+        visit.place.room < prawn.room
+      }
+  }
+}
+
 // `found` has the places that it opened on earlier nights. The crew shut everything each morning,
 // so every night starts from the tank. `prawn` is where one is hidden tonight.
 pub fn roam(
@@ -78,6 +97,17 @@ pub fn roam(
     if visit.attempt.is_solved { knows_all(mind, visit.attempt.puzzle) }
   }
 
+  claim goes_by_the_gates(result)
+
+  // In the prawn's room, it goes for the prawn unless it's tired out, and for nothing else.
+  claim if prawn is some(lure) { follows_its_nose(result, lure) }
+  claim if prawn is some(lure) and leads_into(result, lure.room) {
+    result.last()?.place == lure or result.sum(visit => visit.cost()) >= restlessness
+  }
+
+  // A keeper who hides a prawn never loses it to the sea that night.
+  claim if prawn is not none { not has_opened(result, :scupper) }
+
   claim terminates
 
   var visits = List<Visit>()
@@ -94,6 +124,17 @@ pub fn roam(
 
     invariant every gate in 0..room {
       opened.has(gates[gate]) and knows_all(mind, ship.puzzle(gates[gate]))
+    }
+
+    invariant energy == restlessness - visits.sum(earlier => earlier.cost())
+    invariant goes_by_the_gates(visits)
+      and every gate in 0..room { has_opened(visits, gates[gate]) }
+    invariant if prawn is some(lure) {
+      room <= lure.room
+        and leads_into(visits, lure.room) == (room == lure.room)
+        and every index, earlier in visits {
+          earlier.place.room < lure.room and not leads_into(visits[..index], lure.room)
+        }
     }
 
     decreases (energy, gates.size - room)

@@ -3,7 +3,8 @@ import json { Json }
 import ./attempt { Attempt, dead_ends, has_worked, tackle }
 import ./mind { Mind, knows_all }
 import ./night {
-  Visit, finds, has_found, has_opened, has_worked_on, leads_into, roam, wrong_guesses,
+  Visit, finds, follows_its_nose, goes_by_the_gates, has_found, has_opened, has_worked_on,
+  leads_into, roam, wrong_guesses,
 }
 import ./novelty { Memory, Mood, Novelty, Pairing, has_pairing }
 import ./pieces { Latch, Move }
@@ -83,6 +84,16 @@ pub type Voyage {
         == (index < trial.due
           and meets(day, @ship, trial)
           and every earlier in 0..index { not meets(@days[earlier], @ship, trial) })
+    }
+  }
+  claim every trial: Trial {
+    has_passed(@days, trial)
+      == any index, day in @days { index < trial.due and meets(day, @ship, trial) }
+  }
+  // No trial pays twice.
+  claim every later, day in @days {
+    every trial in day.passed {
+      every earlier in 0..later { not @days[earlier].passed.has(trial) }
     }
   }
   // The prawns in hand and the prawns spent add up to the trials passed.
@@ -205,6 +216,32 @@ pub fn Voyage.obey(edit self, order: Order) -> Bool {
       })
   }
 
+  // A dinner pays a prawn for each trial that it passes, and a night spends the one that was
+  // hidden.
+  claim @prawns
+    == old @prawns + match order {
+      :serve(_) if result => @days[@days.size - 1].passed.size
+      :lights_out if result and old @hiding_place is not none => -1
+      else => 0
+    }
+
+  // The keeper's last choice stands until the lights go out, and each evening starts with none.
+  claim if result {
+    if order is :hide_prawn(choice) { @hiding_place == choice } else { @hiding_place is none }
+  }
+
+  // That's the prawn that it smells. It's reached only by the gates, and eating it raids the place.
+  claim if result and order == :lights_out {
+    @days.last() is some(day)
+      and day.prawn == old @hiding_place
+      and goes_by_the_gates(day.visits)
+      and if day.prawn is some(place) {
+        follows_its_nose(day.visits, place)
+          and not has_opened(day.visits, :scupper)
+          and has_opened(day.visits, place) == has_found(day.visits, place)
+      }
+  }
+
   // The dinner is the one that was ordered, and the night is spent on this ship, a room at a time.
   claim if result and order is :serve(puzzle) { @days.last()?.dinner.puzzle == puzzle }
   claim if result and order == :lights_out {
@@ -296,8 +333,28 @@ fn Voyage.serve(edit self, puzzle: Puzzle) {
   @spirits = (@spirits + mood.spirits).clamp(0, 100)
   passed = if dinner.is_solved { at_stake } else { List<Trial>() }
   @prawns += passed.size
-  @days.push(Day { dinner, novelty, mood, passed })
+  today = Day { dinner, novelty, mood, passed }
+  prove every trial: Trial {
+    today.passed.has(trial)
+      == (@days.size < trial.due
+        and meets(today, @ship, trial)
+        and every earlier in 0..@days.size { not meets(@days[earlier], @ship, trial) })
+  }
+
+  @days.push(today)
+  proof new_passes_add_up(old @days, @days, @days[@days.size - 1].passed)
   @phase = :dinner
+}
+
+proof fn new_passes_add_up(earlier: [Day], later: [Day], passed: [Trial]) {
+  require passed.size == Trial.all.count(trial => passed.has(trial))
+  require every trial in passed { not has_passed(earlier, trial) }
+  require every trial: Trial {
+    has_passed(later, trial) == (has_passed(earlier, trial) or passed.has(trial))
+  }
+
+  claim Trial.all.count(trial => has_passed(later, trial))
+    == Trial.all.count(trial => has_passed(earlier, trial)) + passed.size
 }
 
 fn Voyage.pass_night(edit self) {
@@ -309,6 +366,7 @@ fn Voyage.pass_night(edit self) {
   if today.prawn is not none { @prawns -= 1 }
   today.visits = roam(@ship, edit @mind, found, today.mood.restlessness, prawn: today.prawn)
   @phase = :morning
+  prove every trial: Trial { has_passed(@days, trial) == has_passed(old @days, trial) }
 }
 
 pub fn Voyage.novelty(self, puzzle: Puzzle) -> Novelty {
@@ -346,13 +404,26 @@ fn Voyage.would_get_in(self, puzzle: Puzzle) -> Bool {
 
 // The trials that this dinner would pass, if the octopus got in.
 pub fn Voyage.would_pass(self, puzzle: Puzzle) -> List<Trial> {
-  claim if puzzle.flaw() is not none { result.is_empty() }
+  // It names those that the puzzle meets in time, and that no dinner has met before.
+  claim every trial: Trial {
+    result.has(trial)
+      == (puzzle.flaw() is none
+        and trial.is_met_by(@ship, puzzle)
+        and @days.size < trial.due
+        and every day in @days { not meets(day, @ship, trial) })
+  }
+
+  // None is named twice.
+  claim result.size == Trial.all.count(trial => result.has(trial))
 
   if puzzle.flaw() is not none { return [] }
   Trial.all.filter(trial => @standing(trial) == :open and trial.is_met_by(@ship, puzzle))
 }
 
 pub fn Voyage.standing(self, trial: Trial) -> Standing {
+  claim (result == :passed) == any day in @days { day.passed.has(trial) }
+  claim (result == :missed) == (result != :passed and @days.size >= trial.due)
+
   if has_passed(@days, trial) { return :passed }
   if @days.size < trial.due { :open } else { :missed }
 }
