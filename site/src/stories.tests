@@ -1,10 +1,13 @@
 import random
 import ./rules/pieces { latches }
 import ./rules/samples { gentle_puzzle }
-import ./rules/ship { Ship }
+import ./rules/ship { Ship, diversions }
 import ./rules/voyage { Voyage }
 
-test "on any voyage, the clues tell the truth about the marks and the spare latches" (seed: u16) {
+test "on any voyage, the clues tell the truth about the marks and the spare latches" (
+  seed: u16,
+  has_prawns: Bool,
+) {
   var rng = random.new(seed)
   var voyage = Voyage(seed)
   while voyage.phase == :building {
@@ -14,7 +17,12 @@ test "on any voyage, the clues tell the truth about the marks and the spare latc
     }
 
     dinner = gentle_puzzle(voyage.mind.known, edit rng)
-    expect voyage.obey(:serve(dinner)) and voyage.obey(:lights_out) and voyage.obey(:next_day)
+    expect voyage.obey(:serve(dinner))
+    if has_prawns {
+      _ = voyage.obey(:hide_prawn(diversions[rng.below(diversions.size)]))
+    }
+
+    expect voyage.obey(:lights_out) and voyage.obey(:next_day)
   }
 
   for day in voyage.days {

@@ -79,6 +79,8 @@ test "the choice outlasts a replay and a reload, which still give nothing away" 
   expect tab.count(css(".trial.is-open")) == 4
   tab.click("Skip to the end")
   expect choice(tab) == ["Chart tube"] and tab.is_visible("Spirits 56")
+  tab.click("Turn out the lights")
+  expect tab.is_visible("Follow the marks") and tab.count(css(".clues li")) == 0
 }
 
 test "a second tab shows the choice, and doesn't start the dinner again" {
@@ -125,4 +127,9 @@ test "the keeper is told when there's a prawn, but nowhere left to hide it" {
   serve(tab)
   expect tab.is_visible("1 prawn in hand") and choice(tab).is_empty()
   expect tab.is_visible("Every place has been raided, so there’s nowhere to hide a prawn.")
+}
+
+test "clicking about at random with a prawn in hand breaks nothing" {
+  set_time_limit(120s)
+  evening_with_a_prawn().run_random_steps(40)
 }
