@@ -1,5 +1,5 @@
-// Drawings of the vessels, the latches, the key, the crab and the prawn. A piece is drawn shut, and
-// hardware.css moves it once it has the class `undone`.
+// Drawings of the vessels, the latches, the key, the crab and the prawn. A piece is drawn shut,
+// and hardware.css moves it once it has the class `undone`.
 import ../rules/pieces { Piece }
 import ./layout { Shell }
 

@@ -129,12 +129,12 @@ view Logbook() {
   })
 
   live columns = [
-    data_table.column("day", "Day", width: 90),
+    data_table.column("day", "Day", width: 70),
     data_table.column("dinner", "Dinner", sortable: false),
-    data_table.column("mood", "Mood", width: 130),
-    data_table.column("trials", "Trials", sortable: false),
+    data_table.column("mood", "Mood", width: 100),
+    data_table.column("trials", "Trials", sortable: false, width: 130),
     data_table.column("night", "Night", sortable: false),
-    data_table.column("prawn", "Prawn", sortable: false),
+    data_table.column("prawn", "Prawn", sortable: false, width: 150),
   ]
   live table = data_table.table(@entries, entry => "{entry.day}", @columns, is_paged: false)
 

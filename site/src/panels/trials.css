@@ -1,6 +1,14 @@
 .trials { grid-area: trials; display: flex; align-items: center; gap: 0.5rem 1.25rem; }
 header { display: grid; gap: 0.1rem; }
-.prawns { display: flex; align-items: center; gap: 0.4rem; margin: 0; color: #ffb499; font-size: 0.85rem; --badge-size: 1.5rem; }
+.prawns {
+  --badge-size: 1.5rem;
+  display: flex;
+  align-items: center;
+  gap: 0.4rem;
+  margin: 0;
+  color: #ffb499;
+  font-size: 0.85rem;
+}
 ol {
   display: grid;
   flex: 1;
@@ -10,7 +18,12 @@ ol {
   padding: 0;
 }
 
-.trial { grid-template-columns: auto 1fr; align-content: center; gap: 0 0.6rem; padding: 0.4rem 0.6rem; }
+.trial {
+  grid-template-columns: auto 1fr;
+  align-content: center;
+  gap: 0 0.6rem;
+  padding: 0.4rem 0.6rem;
+}
 .pieces { display: flex; grid-row: span 2; align-items: center; gap: 0.15rem; }
 small { display: flex; align-items: center; gap: 0.2rem; color: #a9c0cc; }
 .is-passed { box-shadow: inset 0 0 0 1.5px #8fe8b4; }
