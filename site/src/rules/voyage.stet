@@ -10,6 +10,7 @@ import ./novelty { Memory, Mood, Novelty, Pairing, has_pairing }
 import ./pieces { Latch, Move }
 import ./puzzle { Flaw, Puzzle }
 import ./ship { Diversion, Place, Ship, gates, is_fitted, latches_on_gates }
+import ./souvenirs { Souvenir, loot }
 import ./trials { Standing, Trial }
 
 pub const days_to_port = 12
@@ -445,6 +446,12 @@ pub fn Voyage.found(self) -> List<Place> {
   }
 
   @days.flat_map(day => finds(day.visits))
+}
+
+// Last night's loot, which it has from the start of the day until the lights go out.
+pub fn Voyage.souvenirs(self) -> List<Souvenir> {
+  if @phase is :morning | :over(_) or @day_number() == 1 { return [] }
+  loot(@days[@day_number() - 2].visits)
 }
 
 pub fn Voyage.ending(self) -> Ending? {

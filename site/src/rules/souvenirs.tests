@@ -1,0 +1,53 @@
+import random
+import ./pieces { latches }
+import ./samples { dine, gentle_puzzle, puzzle_named }
+import ./ship { diversions, gates }
+import ./voyage { Voyage }
+
+// What it has on the day after this evening.
+fn tomorrow(take evening: Voyage, prawn: Place? = none) -> List<Souvenir> {
+  expect evening.obey(:hide_prawn(prawn)) and evening.obey(:lights_out) and evening.obey(:next_day)
+  evening.souvenirs()
+}
+
+test "a raid gives a souvenir for one day, and a gate gives none" {
+  expect Voyage(7).souvenirs().is_empty() and dine([], "box").souvenirs().is_empty()
+  expect tomorrow(dine([], "box")).is_empty()
+  expect tomorrow(dine(["box"], "box+knot")) == [:pen]
+
+  var voyage = dine(["box", "box+knot"], "tube")
+  expect voyage.souvenirs() == [:pen] and tomorrow(voyage).is_empty()
+  expect voyage.obey(:lights_out) and voyage.souvenirs().is_empty()
+}
+
+test "two raids give two souvenirs, in the order of the raids" {
+  expect tomorrow(dine(["box", "box+knot", "tube"], "box")) == [:knob, :chart]
+}
+
+test "a raid for a prawn counts, and a place that held gives nothing" {
+  evening = dine(["box", "box+knot"], "tube")
+  expect tomorrow(evening, prawn: :radio) == [:knob]
+  expect tomorrow(evening, prawn: :biscuit_jar).is_empty()
+}
+
+test "on any voyage, it has just what the night before added to its mischief" (seed: u16) {
+  var rng = random.new(seed)
+  var voyage = Voyage(seed)
+  var raided = List<Place>()
+  while voyage.phase == :building {
+    if rng.chance(0.3) {
+      _ = voyage.obey(:fit(gates[rng.below(4)], latches[rng.below(4)]))
+    }
+
+    expect voyage.souvenirs().map(souvenir => souvenir.place) == raided
+    expect voyage.obey(:serve(gentle_puzzle(voyage.mind.known, edit rng)))
+    _ = voyage.obey(:hide_prawn(diversions[rng.below(diversions.size)]))
+    expect voyage.souvenirs().map(souvenir => souvenir.place) == raided
+
+    earlier = voyage.found().size
+    expect voyage.obey(:lights_out) and voyage.souvenirs().is_empty() and voyage.obey(:next_day)
+    raided = voyage.found()[earlier..].filter(place => diversions.has(place))
+  }
+
+  expect voyage.souvenirs().is_empty()
+}
