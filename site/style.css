@@ -65,8 +65,8 @@ main {
 .panel:has(.pinned) :not(.pinned, .pinned *) { scroll-margin-bottom: 4.5rem; }
 .panel:has(.prawn-picker) :not(.pinned, .pinned *) { scroll-margin-bottom: 8rem; }
 
-/* A line in a panel about a prawn, with its picture. */
-.reward, .prawn-news {
+/* A line in a panel about a prawn or a souvenir, with its picture. */
+.reward, .prawn-news, .boast {
   --badge-size: 1.6rem;
   display: flex;
   align-items: center;

@@ -21,6 +21,7 @@ task save_first_ship {
 
 pub live now = Voyage(@save.value.seed, orders: @save.value.orders)
 pub live today = @now.days.last()
+pub live souvenirs = @now.souvenirs()
 
 // A dinner or a night is worked out all at once, and then told a beat or a visit at a time.
 pub var position: Size = 0

@@ -5,6 +5,7 @@ import ./rules/pieces { Latch, Piece }
 import ./rules/puzzle { Layer, Puzzle }
 import ./rules/scene { Thing }
 import ./rules/ship { Place, Ship }
+import ./rules/souvenirs { Souvenir }
 import ./rules/trials { Trial }
 import ./rules/voyage { Day }
 
@@ -83,6 +84,10 @@ pub fn thing_name(puzzle: Puzzle, thing: Thing) -> Text {
   }
 }
 
+pub fn boast(souvenirs: [Souvenir]) -> Text {
+  "Inkling has {listed(souvenirs.map(it => "a {it.label} from the {it.place.label}"))}."
+}
+
 pub fn narration(beat: Beat) -> Text {
   arm = "Arm {beat.step.arm + 1}"
   match beat.step.act {
@@ -118,3 +123,13 @@ expect listed(["a"]) == "a" and listed(["a", "b", "c"]) == "a, b and c"
 
 expect layer_name(Layer { vessel: :jar, upper: :hook, lower: :hook })
   == "a screw jar with two hooks"
+
+expect Souvenir.all.map(souvenir => boast([souvenir])) == [
+  "Inkling has a pen from the ink bottle.",
+  "Inkling has a biscuit from the biscuit jar.",
+  "Inkling has a knob from the radio cabinet.",
+  "Inkling has a scrap of chart from the chart tube.",
+  "Inkling has a cork from the crab barrel.",
+  "Inkling has a brush from the paint can.",
+  "Inkling has a pennant from the flag locker.",
+]

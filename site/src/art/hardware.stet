@@ -1,7 +1,9 @@
 // Drawings of the vessels, the latches, the key, the crab and the prawn. A piece is drawn shut,
 // and hardware.css moves it once it has the class `undone`.
 import ../rules/pieces { Piece }
+import ../rules/souvenirs { Souvenir }
 import ./layout { Shell }
+import ./loot
 
 fn outline(vessel: Piece, shell: Shell) -> Text {
   Shell { mouth, back, radius, opening } = shell
@@ -161,4 +163,10 @@ pub view KeyBadge() {
 
 pub view PrawnBadge() {
   <svg class="piece-badge" viewBox="-28 -28 56 56" aria-hidden="true"><Prawn/></svg>
+}
+
+pub view SouvenirBadge(souvenir: Souvenir) {
+  <svg class="piece-badge" viewBox="-31 -31 62 62" aria-hidden="true">
+    <loot.Drawing souvenir={souvenir}/>
+  </svg>
 }

@@ -2,16 +2,22 @@
 import icons { Icon }
 import extra/sortable { Sortable }
 import widgets/menus
-import ../art/hardware { Badge }
+import ../art/hardware { Badge, SouvenirBadge }
 import ../bench
 import ../game
 import ../rules/draft { Row }
 import ../rules/pieces { Piece, latches, vessels }
 import ../rules/puzzle { Slot }
-import ../words { capitalized }
+import ../words { boast, capitalized }
 import ./forecast { Forecast }
 
 pub view Builder() {
+  if not game.souvenirs.is_empty() {
+    <p class="boast">
+      for souvenir in game.souvenirs { <SouvenirBadge souvenir={souvenir}/> }
+      {boast(game.souvenirs)}
+    </p>
+  }
   <h2>"Build today’s dinner"</h2>
   <p class="muted">
     if bench.work.is_full() {
