@@ -1,14 +1,40 @@
 // The souvenirs, as the page shows them. Each voyage is on seed 7.
 import test_tabs { BrowserTab, css }
 import ./playing {
-  build, evening_with_a_prawn, fasten, follow_the_marks, hide_prawn, serve, set_sail,
+  build, evening_with_a_prawn, fasten, follow_the_marks, hide_prawn, orders_for, save_text, serve,
+  set_sail,
 }
+import ./rules/samples { puzzle_named }
 
 with test_tabs
 
 const pen_line = "Inkling has a pen from the ink bottle."
 
 fn day_with_the_pen() -> BrowserTab { set_sail(dinners: ["box", "box+knot"], seed: 7) }
+
+// Day 5, with the knob and the scrap of chart.
+const four_days: List<Str> = ["box", "box+knot", "tube", "box"]
+
+// Stops at the first step of this dinner.
+fn watch(earlier: [Str], dinner: Str) -> BrowserTab {
+  tab = set_sail(seed: 7)
+  tab.store(:local, "voyage", save_text(7, orders_for(earlier) + [:serve(puzzle_named(dinner))]))
+  tab.click("Pause")
+  tab
+}
+
+fn arms(tab: BrowserTab) -> List<Text> { tab.texts(css(".arms li")) }
+
+// Steps on to the verdict, and returns what the row said of arms 7 and 8 at each step.
+fn last_two_arms(tab: BrowserTab) -> List<Text> {
+  var seen = List<Text>()
+  while tab.is_visible("One step") {
+    seen.push(arms(tab)[6..].join(", "))
+    tab.click("One step")
+  }
+
+  seen
+}
 
 fn line(tab: BrowserTab) -> List<Text> { tab.texts(css(".boast")) }
 
@@ -76,4 +102,59 @@ test "a new voyage starts with no souvenir" {
   tab.click("New voyage")
   tab.click("Start over")
   expect_none(tab)
+}
+
+test "arm 8 holds the pen all through dinner, after a reload, and when that's watched again" {
+  set_time_limit(120s)
+  tab = day_with_the_pen()
+  build(tab, ["flap tube"])
+  tab.click("Lower it into the tank")
+  expect line(tab).is_empty() and tab.count(css(".arms li:nth-child(8) .is-pen")) == 1
+  six_steps = List.filled(6, Text("7 is free, 8 holds the pen"))
+  expect last_two_arms(tab) == six_steps
+  expect tab.is_visible("Inkling is delighted") and tab.is_visible("Spirits 66")
+  expect tab.texts(css(".total b")) == ["5 fun"]
+  tab.click("Watch again")
+  expect last_two_arms(tab) == six_steps
+  tab.reload()
+  expect last_two_arms(tab) == six_steps
+}
+
+test "two souvenirs stay in arms 8 and 7 through a short dinner, and are worth no fun" {
+  tab = watch(four_days, "flask box")
+  expect last_two_arms(tab) == List.filled(3, Text("7 holds the scrap of chart, 8 holds the knob"))
+  expect tab.is_visible("Inkling is bored") and tab.is_visible("Spirits 42")
+  expect tab.texts(css(".total b")) == ["1 fun"]
+}
+
+test "it keeps the pen through a sulk, and has just that night's souvenir the next day" {
+  set_time_limit(120s)
+  tab = day_with_the_pen()
+  build(tab, ["screw jar"])
+  fasten(tab, "Upper", 1, "Padlock")
+  tab.type("The key is", "in vessel 1, the screw jar")
+  tab.click("Lower it into the tank")
+  expect last_two_arms(tab) == List.filled(7, Text("7 is free, 8 holds the pen"))
+  expect tab.count(css(".steps .dead_end")) == 7
+  expect tab.is_visible("Inkling is sulking") and tab.is_visible("Spirits 38")
+  expect pass_the_night(tab) == ["Tank lid", "Radio cabinet", "Air vent"]
+  expect line(tab) == ["Inkling has a knob from the radio cabinet."]
+}
+
+test "when the dinner needs arms 7 and 8, spare arms take the souvenirs" {
+  tab = watch(four_days, "tube+knot+knot tube+knot+knot tube")
+  for _ in 0..7 { tab.click("One step") }
+  expect arms(tab) == [
+    "1 is free", "2 is free", "3 holds the tube’s flap", "4 holds the scrap of chart",
+    "5 holds the knob", "6 holds the tube’s flap", "7 holds the tube’s flap", "8 holds the crab",
+  ]
+  expect tab.count(css(".put-down")) == 0
+}
+
+test "when it needs all eight, the souvenirs are put down" {
+  tab = watch(four_days, "tube+clip+clip tube+clip+clip tube")
+  while tab.count(css(".caught")) == 0 { tab.click("One step") }
+  expect tab.count(css(".arms .souvenir, .arms .free")) == 0
+  expect tab.texts(css(".put-down"))
+    == ["With no arm to spare, it has put down the knob and the scrap of chart."]
 }

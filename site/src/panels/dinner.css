@@ -13,7 +13,7 @@ li { margin: 0; }
 }
 .arms .active { background: #fbcfb4; font-weight: 700; }
 .free { width: 2rem; height: 2rem; border: 1.5px dashed #b3a482; border-radius: 22%; }
-.patience { font-size: 0.85rem; }
+.patience, .put-down { font-size: 0.85rem; }
 
 .steps {
   flex: 1 1 auto;

@@ -1,8 +1,9 @@
 // The commentary on a dinner, and the verdict at its end.
-import ../art/hardware { Badge, CrabBadge, KeyBadge }
+import ../art/hardware { Badge, CrabBadge, KeyBadge, SouvenirBadge }
 import ../game
 import ../rules/attempt { Beat, dead_ends }
-import ../rules/scene { Scene, Thing }
+import ../rules/scene { Scene, Step, Thing }
+import ../rules/souvenirs { carry }
 import ../rules/voyage { Day }
 import ../words
 import ./forecast { Tally }
@@ -32,7 +33,7 @@ pub view Dinner(day: Day) {
         </button>
         <button class="small" on.click={game.skip()}>"Skip to the end"</button>
       </div>
-      <Arms scene={beat.scene} active={beat.step.arm}/>
+      <Arms scene={beat.scene} step={beat.step}/>
       <p class="patience">
         "Wrong guesses: {dead_ends(so_far)} of the {game.told.patience()} that it will put up with"
       </p>
@@ -58,12 +59,18 @@ pub view Dinner(day: Day) {
   }
 }
 
-view Arms(scene: Scene, active: Int) {
+view Arms(scene: Scene, step: Step) {
+  live carried = carry(game.souvenirs, scene, step)
+  live put_down = @carried.filter(it => it.arm is none).map(it => "the {it.souvenir.label}")
+
   <ol class="arms" aria-label="What each arm holds">
     for arm, held in scene.arms key arm {
-      <li class.active={arm == active}>
+      shown_off = @carried.first_where(it => it.arm == arm)?.souvenir
+      <li class.active={arm == step.arm}>
         if held is some(thing) {
           <Held scene={scene} thing={thing}/>
+        } else if shown_off is some(souvenir) {
+          <SouvenirBadge souvenir={souvenir}/>
         } else {
           <span class="free"></span>
         }
@@ -71,6 +78,8 @@ view Arms(scene: Scene, active: Int) {
         <span class="sr-only">
           if held is some(thing) {
             " holds {words.thing_name(scene.puzzle, thing)}"
+          } else if shown_off is some(souvenir) {
+            " holds the {souvenir.label}"
           } else {
             " is free"
           }
@@ -78,6 +87,9 @@ view Arms(scene: Scene, active: Int) {
       </li>
     }
   </ol>
+  if not @put_down.is_empty() {
+    <p class="put-down">"With no arm to spare, it has put down {words.listed(@put_down)}."</p>
+  }
 }
 
 view Held(scene: Scene, thing: Thing) {

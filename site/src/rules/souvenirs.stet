@@ -1,5 +1,7 @@
 // What the octopus brings back from a raid. Nothing that plans or scores a dinner reads these.
 import ./night { Visit }
+import ./puzzle { arm_count }
+import ./scene { Arm, Scene, Step }
 import ./ship { Place }
 
 pub table Souvenir | label: Str       | place: Place {
@@ -19,4 +21,35 @@ pub fn loot(visits: [Visit]) -> List<Souvenir> {
   } else {
     none
   })
+}
+
+// A souvenir that has no arm lies on the sand.
+pub data Carried { key souvenir: Souvenir, arm: Arm? }
+
+// Which arm has each souvenir in this scene. `step` is the one that has just been taken, or none if
+// the octopus isn't at work. A souvenir gives way to the dinner, so that it can't change any step.
+pub fn carry(souvenirs: [Souvenir], scene: Scene, step: Step?) -> List<Carried> {
+  require souvenirs.size <= arm_count
+
+  var spare = List<Arm>()
+  for arm in 0..arm_count - souvenirs.size {
+    if not is_busy(arm, scene, step) { spare.push(arm) }
+  }
+
+  var carried = List<Carried>()
+  for index, souvenir in souvenirs {
+    own: Arm = arm_count - 1 - index
+    arm = if is_busy(own, scene, step) { spare.pop() } else { some(own) }
+    carried.push(Carried { souvenir, arm })
+  }
+
+  carried
+}
+
+// Once its work is over, it lets go of the puzzle, and keeps just the key and the crab.
+fn is_busy(arm: Arm, scene: Scene, step: Step?) -> Bool {
+  match step {
+    some(taken) => taken.arm == arm or scene.arms[arm] is not none
+    none => scene.arms[arm] is some(:key | :crab)
+  }
 }

@@ -1,5 +1,7 @@
 import random
-import ./pieces { latches }
+import ./attempt { tackle }
+import ./mind { Mind }
+import ./pieces { Move, latches }
 import ./samples { dine, gentle_puzzle, puzzle_named }
 import ./ship { diversions, gates }
 import ./voyage { Voyage }
@@ -50,4 +52,29 @@ test "on any voyage, it has just what the night before added to its mischief" (s
   }
 
   expect voyage.souvenirs().is_empty()
+}
+
+// The arm that has each souvenir, at each step and then at the verdict. They're numbered as on the
+// page, and 0 is the sand.
+fn arms_through(dinner: Str, souvenirs: [Souvenir]) -> List<Text> {
+  var mind = Mind(0, known: Move.all)
+  beats = tackle(puzzle_named(dinner), edit mind, 0).beats
+  stages = beats.map(beat => carry(souvenirs, beat.scene, beat.step))
+    + [carry(souvenirs, beats[beats.size - 1].scene, none)]
+  stages.map(carried => carried.map(it => "{it.arm.map(arm => arm + 1) else 0}").join(" "))
+}
+
+test "a souvenir goes to a spare arm for just the step that its own arm takes" {
+  // Nine steps, and only the last leaves anything in an arm.
+  expect arms_through("box+hook+knot box+hook+knot box+hook", [:knob, :chart])
+    == ["8 7", "8 7", "8 7", "8 7", "8 7", "8 7", "8 6", "6 7", "8 7", "8 7"]
+}
+
+test "an arm that has the crab has no souvenir, even at the verdict" {
+  expect arms_through("box+hook+knot box+hook+knot box", [:pen])[6..] == ["8", "7", "7"]
+}
+
+test "a dinner that takes all eight arms puts the souvenirs on the sand until the verdict" {
+  expect arms_through("tube+clip+clip tube+clip+clip tube", [:knob, :chart])[5..]
+    == ["8 7", "8 0", "0 0", "6 7"]
 }
