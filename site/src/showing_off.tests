@@ -1,5 +1,6 @@
 // The souvenirs, as the page shows them. Each voyage is on seed 7.
-import test_tabs { BrowserTab, css }
+import test_tabs { BrowserTab, css, wait }
+import ./art/point { Point }
 import ./playing {
   build, evening_with_a_prawn, fasten, follow_the_marks, hide_prawn, orders_for, save_text, serve,
   set_sail,
@@ -36,6 +37,27 @@ fn last_two_arms(tab: BrowserTab) -> List<Text> {
   seen
 }
 
+fn point(pair: Str) -> Point {
+  [x, y] = pair.words().list().filter_map(word => word.to_float()) else panic("not a point")
+  Point(x, y)
+}
+
+// The arms whose tips are drawn at this souvenir, once they've had time to get there.
+fn drawn_in(tab: BrowserTab, name: Str) -> List<Int> {
+  wait(2s)
+  shift =
+    tab.attribute(css(".tank g:has(> .souvenir.is-{name})"), "transform") else panic("no {name}")
+  spot = point(shift["translate(".size..].cut(')').0)
+  var holders = List<Int>()
+  for order, arm in [1, 8, 2, 7, 3, 6, 4, 5] {
+    outline = tab.attribute(css(".tank .arm:nth-child({2 * order + 1})"), "d") else panic("no arm")
+    edge = outline.split('L').list()
+    if (point(edge[edge.size / 2]) - spot).length() < 3.0 { holders.push(arm) }
+  }
+
+  holders
+}
+
 fn line(tab: BrowserTab) -> List<Text> { tab.texts(css(".boast")) }
 
 // Turns out the lights and starts the next day, and returns the places on the trail.
@@ -64,7 +86,7 @@ test "the first souvenir comes on the day after the first raid, and not after a 
   fasten(tab, "Upper", 1, "Knot")
   serve(tab)
   expect pass_the_night(tab) == ["Tank lid", "Ink bottle"]
-  expect line(tab) == [pen_line]
+  expect line(tab) == [pen_line] and drawn_in(tab, "pen") == [8]
 }
 
 test "the pen is taken back, and a later night's two raids give two souvenirs" {
@@ -78,6 +100,7 @@ test "the pen is taken back, and a later night's two raids give two souvenirs" {
   expect pass_the_night(tab) == ["Tank lid", "Radio cabinet", "Chart tube"]
   expect line(tab)
     == ["Inkling has a knob from the radio cabinet and a scrap of chart from the chart tube."]
+  expect drawn_in(tab, "knob") == [8] and drawn_in(tab, "chart") == [7]
 }
 
 test "a raid for a prawn gives a souvenir" {
@@ -86,6 +109,7 @@ test "a raid for a prawn gives a souvenir" {
   hide_prawn(tab, "Radio cabinet")
   expect pass_the_night(tab) == ["Tank lid", "Radio cabinet"]
   expect line(tab) == ["Inkling has a knob from the radio cabinet."]
+  expect drawn_in(tab, "knob") == [8] and tab.count(css(".is-pen")) == 0
 }
 
 test "a place that held gives none, prawn or no prawn" {
@@ -114,9 +138,14 @@ test "arm 8 holds the pen all through dinner, after a reload, and when that's wa
   expect last_two_arms(tab) == six_steps
   expect tab.is_visible("Inkling is delighted") and tab.is_visible("Spirits 66")
   expect tab.texts(css(".total b")) == ["5 fun"]
+  expect tab.count(css(".tank .flap")) == 2 and tab.count(css(".caught")) == 1
+  expect drawn_in(tab, "pen") == [8]
   tab.click("Watch again")
-  expect last_two_arms(tab) == six_steps
+  tab.click("Pause")
+  expect drawn_in(tab, "pen") == [8] and last_two_arms(tab) == six_steps
   tab.reload()
+  tab.click("Pause")
+  expect drawn_in(tab, "pen") == [8]
   expect last_two_arms(tab) == six_steps
 }
 
@@ -125,6 +154,7 @@ test "two souvenirs stay in arms 8 and 7 through a short dinner, and are worth n
   expect last_two_arms(tab) == List.filled(3, Text("7 holds the scrap of chart, 8 holds the knob"))
   expect tab.is_visible("Inkling is bored") and tab.is_visible("Spirits 42")
   expect tab.texts(css(".total b")) == ["1 fun"]
+  expect drawn_in(tab, "knob") == [8] and drawn_in(tab, "chart") == [7]
 }
 
 test "it keeps the pen through a sulk, and has just that night's souvenir the next day" {
@@ -137,6 +167,7 @@ test "it keeps the pen through a sulk, and has just that night's souvenir the ne
   expect last_two_arms(tab) == List.filled(7, Text("7 is free, 8 holds the pen"))
   expect tab.count(css(".steps .dead_end")) == 7
   expect tab.is_visible("Inkling is sulking") and tab.is_visible("Spirits 38")
+  expect drawn_in(tab, "pen") == [8]
   expect pass_the_night(tab) == ["Tank lid", "Radio cabinet", "Air vent"]
   expect line(tab) == ["Inkling has a knob from the radio cabinet."]
 }
@@ -149,12 +180,32 @@ test "when the dinner needs arms 7 and 8, spare arms take the souvenirs" {
     "5 holds the knob", "6 holds the tube’s flap", "7 holds the tube’s flap", "8 holds the crab",
   ]
   expect tab.count(css(".put-down")) == 0
+  expect drawn_in(tab, "knob") == [5] and drawn_in(tab, "chart") == [4]
+  tab.click("One step")
+  expect drawn_in(tab, "knob") == [6] and drawn_in(tab, "chart") == [7]
 }
 
-test "when it needs all eight, the souvenirs are put down" {
+test "when it needs all eight, the souvenirs are put down until the verdict" {
   tab = watch(four_days, "tube+clip+clip tube+clip+clip tube")
   while tab.count(css(".caught")) == 0 { tab.click("One step") }
   expect tab.count(css(".arms .souvenir, .arms .free")) == 0
   expect tab.texts(css(".put-down"))
     == ["With no arm to spare, it has put down the knob and the scrap of chart."]
+  expect drawn_in(tab, "knob").is_empty() and drawn_in(tab, "chart").is_empty()
+  tab.click("One step")
+  expect drawn_in(tab, "knob") == [8] and drawn_in(tab, "chart") == [7]
+}
+
+test "on a phone, the souvenirs are big enough to make out, and no thought covers them" {
+  set_time_limit(120s)
+  tab = watch(four_days, "tube+knot+knot box+knot+knot box+knot")
+  tab.resize(360, 640)
+  while tab.is_visible("One step") {
+    wait(1s)
+    thought = tab.bounding_box(css(".thought"))
+    boxes = tab.bounding_boxes(css(".tank .souvenir"))
+    expect boxes.size == 2
+    expect boxes.all(box => min(box.width, box.height) >= 22.0 and not box.overlaps(thought))
+    tab.click("One step")
+  }
 }

@@ -3,6 +3,7 @@ import math { pi }
 import ../rules/novelty { Mood }
 import ../rules/puzzle { Part, Puzzle, arm_count }
 import ../rules/scene { Arm, Scene, Step }
+import ../rules/souvenirs { Carried, most_souvenirs }
 import ./layout { in_tank, shell_of }
 import ./point { Point, rounded, spread_along }
 
@@ -14,19 +15,27 @@ const cushion = 100.0
 
 pub type Activity = waiting | working(Step) | feeling(Mood)
 
-// Each arm is a line of joints, from its root to its tip.
-pub data Pose { head: Point, arms: List<List<Point>> }
+// Each arm is a line of joints, from its root to its tip. Each souvenir that there could be has a
+// spot of its own, so that it glides from one arm to another.
+pub data Pose { head: Point, arms: List<List<Point>>, souvenirs: List<Point> }
 
 // A place on the puzzle, and how many vessels an arm has to enter to get to it.
 data Grip { spot: Point, depth: Int }
 
 // `finger` is where someone is touching the glass.
-pub fn Pose.new(scene: Scene, activity: Activity, seconds: F64, finger: Point? = none) -> Pose {
+pub fn Pose.new(
+  scene: Scene,
+  activity: Activity,
+  seconds: F64,
+  finger: Point? = none,
+  carried: [Carried] = [],
+) -> Pose {
   head =
     home(scene.puzzle, activity) + Point((seconds * 0.7).sin() * 5.0, (seconds * 1.3).sin() * 7.0)
   arms = List.filled_by(arm_count, arm => {
     root = head + Point(F64(arm) * 10.0 - 35.0, 26)
-    if grip_of(scene, activity, arm, seconds) is some(grip) {
+    souvenir = carried.find_where(it => it.arm == arm)
+    if souvenir is none and grip_of(scene, activity, arm, seconds) is some(grip) {
       return reaching(root, route_to(scene.puzzle, grip, arm), arm, seconds)
     }
 
@@ -39,10 +48,19 @@ pub fn Pose.new(scene: Scene, activity: Activity, seconds: F64, finger: Point? =
       return reaching(root, [root + gap.unit() * gap.length().clamp(130.0, 250.0)], arm, seconds)
     }
 
+    if souvenir is some(index) {
+      return reaching(root, [head + waved_about(index, activity, seconds)], arm, seconds)
+    }
+
     drifting(root, arm, seconds, activity).map(joint => kept_outside(scene.puzzle, joint))
   })
 
-  Pose { head, arms }
+  souvenirs = List.filled_by(most_souvenirs, index => {
+    arm = carried.get(index)?.arm else return on_the_sand(index)
+    arms[arm][joints - 1]
+  })
+
+  Pose { head, arms, souvenirs }
 }
 
 // Moves part of the way to another pose, which is what makes the arms flow between steps.
@@ -53,6 +71,8 @@ pub fn Pose.approach(edit self, goal: Pose, share: F64) {
       @arms[arm][joint] = @arms[arm][joint].toward(goal.arms[arm][joint], share)
     }
   }
+
+  for index, edit spot in @souvenirs { spot = spot.toward(goal.souvenirs[index], share) }
 }
 
 pub fn Pose.tip(self, arm: Int) -> Point { @arms[arm][joints - 1] }
@@ -65,6 +85,23 @@ fn home(puzzle: Puzzle, activity: Activity) -> Point {
     else => Point(285.0 - 20.0 * F64(puzzle.layers.size), 250)
   }
 }
+
+// Where a souvenir is held, measured from the head. The first keeps below the thoughts during
+// dinner, and is otherwise above the crab.
+fn waved_about(index: Int, activity: Activity, seconds: F64) -> Point {
+  spot = match (index, activity) {
+    (0, :working(_)) => Point(112, -36)
+    (0, _) => Point(120, -110)
+    (_, :working(_)) => Point(70, 190)
+    (_, :feeling(:sulking)) => Point(115, -10)
+    else => Point(110, 105)
+  }
+
+  swing = seconds * 2.4 + F64(index) * 2.0
+  spot + Point(8.0 * swing.cos(), 16.0 * swing.sin())
+}
+
+fn on_the_sand(index: Int) -> Point { Point(200.0 - 100.0 * F64(index), 552) }
 
 fn grip_of(scene: Scene, activity: Activity, arm: Arm, seconds: F64) -> Grip? {
   :working(step) = activity else return none

@@ -1,7 +1,9 @@
 // The tank by day, with the octopus in motion.
 import ../rules/scene { Scene }
+import ../rules/souvenirs { Souvenir, carry }
 import ./hardware
 import ./layout
+import ./loot
 import ./octopus { Octopus }
 import ./point { Point }
 import ./pose { Activity, Pose }
@@ -11,8 +13,10 @@ import ./seabed { Seabed }
 // An arm covers about two thirds of the way to its goal in this time.
 const settling_ms = 140.0
 
-pub view Tank(scene: Scene, activity: Activity, label: Str) {
-  var pose = Pose(scene, activity, 0.0)
+pub view Tank(scene: Scene, activity: Activity, souvenirs: [Souvenir], label: Str) {
+  live carried = carry(souvenirs, scene, if activity is :working(step) { step } else { none })
+
+  var pose = Pose(scene, activity, 0.0, carried: @carried)
   var finger: Point? = none
 
   live gaze = match activity {
@@ -26,7 +30,13 @@ pub view Tank(scene: Scene, activity: Activity, label: Str) {
     var last_frame = await Window.next_frame()
     loop {
       now = await Window.next_frame()
-      goal = Pose(scene, activity, if is_still { 0.0 } else { now / 1000.0 }, finger: @finger)
+      goal = Pose(
+        scene,
+        activity,
+        if is_still { 0.0 } else { now / 1000.0 },
+        finger: @finger,
+        carried: @carried,
+      )
       @pose.approach(
         goal,
         if is_still { 1.0 } else { 1.0 - ((last_frame - now) / settling_ms).exp() },
@@ -48,6 +58,11 @@ pub view Tank(scene: Scene, activity: Activity, label: Str) {
     <Seabed/>
     <PuzzleBox scene={scene} is_in_hand={activity is :working(_)}/>
     <Octopus pose={@pose} activity={activity} gaze={@gaze}/>
+    for index, souvenir in souvenirs key index {
+      <g transform="translate({@pose.souvenirs[index].pair()}) scale(1.6)">
+        <loot.Drawing souvenir={souvenir}/>
+      </g>
+    }
     if scene.arm_holding(:key) is some(arm) {
       <g transform="translate({@pose.tip(arm).pair()}) scale(1.3)"><hardware.Key/></g>
     }

@@ -33,6 +33,7 @@ view Daytime() {
   <Tank
     scene={@shown.0}
     activity={@shown.1}
+    souvenirs={game.souvenirs}
     label="Inkling’s tank, with {words.puzzle_name(@shown.0.puzzle)}"
   />
   if game.beat is some(beat) { <Thought beat={beat}/> }

@@ -4,6 +4,9 @@ import ./puzzle { arm_count }
 import ./scene { Arm, Scene, Step }
 import ./ship { Place }
 
+// No night has the energy for a third raid.
+pub const most_souvenirs = 2
+
 pub table Souvenir | label: Str       | place: Place {
   pen              | "pen"            | :ink_bottle
   biscuit          | "biscuit"        | :biscuit_jar
@@ -24,12 +27,12 @@ pub fn loot(visits: [Visit]) -> List<Souvenir> {
 }
 
 // A souvenir that has no arm lies on the sand.
-pub data Carried { key souvenir: Souvenir, arm: Arm? }
+pub data Carried { souvenir: Souvenir, arm: Arm? }
 
 // Which arm has each souvenir in this scene. `step` is the one that has just been taken, or none if
 // the octopus isn't at work. A souvenir gives way to the dinner, so that it can't change any step.
 pub fn carry(souvenirs: [Souvenir], scene: Scene, step: Step?) -> List<Carried> {
-  require souvenirs.size <= arm_count
+  require souvenirs.size <= most_souvenirs
 
   var spare = List<Arm>()
   for arm in 0..arm_count - souvenirs.size {
