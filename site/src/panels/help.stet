@@ -33,6 +33,8 @@ pub view Help(on.close) {
       "If it knows how to open the next thing on the way to the sea, it does. Failing that, it gets up to"
       " some mischief that it knows how to do. A bored or sulking octopus does two such things a night."
       " With no plan for either, it guesses at whatever is in its way, and sooner or later it guesses right."
+      " On the day after a raid it shows off a souvenir, which is worth no fun and makes no puzzle easier or"
+      " harder."
     </p>
     <p>
       <strong>"Keep a secret or two. "</strong>

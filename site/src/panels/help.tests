@@ -35,3 +35,12 @@ test "the help explains the trials, the prawns and the stars, and can be read to
   button = tab.bounding_box("Back to the tank")
   expect button.y + button.height <= 640.0
 }
+
+test "the help has a sentence about souvenirs" {
+  tab = set_sail()
+  tab.click("How to play")
+  expect tab.has_text(
+    css("dialog"),
+    "On the day after a raid it shows off a souvenir, which is worth no fun and makes no puzzle easier or harder.",
+  )
+}
