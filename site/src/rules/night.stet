@@ -40,6 +40,8 @@ pub spec fn has_found(visits: [Visit], place: Place) -> Bool {
   }
 }
 
+pub spec fn is_raid(visit: Visit) -> Bool { visit.attempt.is_solved and not visit.place.is_gate() }
+
 // Whether each visit came after it had opened every gate between the tank and that place.
 pub spec fn goes_by_the_gates(visits: [Visit]) -> Bool {
   every index, visit in visits {
@@ -76,6 +78,9 @@ pub fn roam(
 
   // It makes no more wrong guesses in the whole night than its mood allows.
   claim wrong_guesses(result) <= max(restlessness, 0)
+
+  // Every raid but the last leaves it some energy.
+  claim (result.count(is_raid) - 1) * cost_of_a_find < max(restlessness, 0)
 
   // It gives up on a place only once it has guessed at it.
   claim every visit in result {
@@ -127,6 +132,8 @@ pub fn roam(
     }
 
     invariant energy == restlessness - visits.sum(earlier => earlier.cost())
+    invariant visits.count(is_raid) * cost_of_a_find <= restlessness - energy
+      and (visits.count(is_raid) - 1) * cost_of_a_find < max(restlessness, 0)
     invariant goes_by_the_gates(visits)
       and every gate in 0..room { has_opened(visits, gates[gate]) }
     invariant if prawn is some(lure) {

@@ -3,14 +3,14 @@ import json { Json }
 import ./attempt { Attempt, dead_ends, has_worked, tackle }
 import ./mind { Mind, knows_all }
 import ./night {
-  Visit, finds, follows_its_nose, goes_by_the_gates, has_found, has_opened, has_worked_on,
+  Visit, finds, follows_its_nose, goes_by_the_gates, has_found, has_opened, has_worked_on, is_raid,
   leads_into, roam, wrong_guesses,
 }
 import ./novelty { Memory, Mood, Novelty, Pairing, has_pairing }
 import ./pieces { Latch, Move }
 import ./puzzle { Flaw, Puzzle }
 import ./ship { Diversion, Place, Ship, gates, is_fitted, latches_on_gates }
-import ./souvenirs { Souvenir, loot }
+import ./souvenirs { Souvenir, loot, most_souvenirs }
 import ./trials { Standing, Trial }
 
 pub const days_to_port = 12
@@ -78,6 +78,8 @@ pub type Voyage {
   }
   // No night has more wrong guesses than that day's mood allows.
   claim every day in @days { wrong_guesses(day.visits) <= day.mood.restlessness }
+  // No night has more than two raids.
+  claim every day in @days { day.visits.count(is_raid) <= most_souvenirs }
   // A trial is passed by the first solved dinner that meets it, unless that comes too late.
   claim every index, day in @days {
     every trial: Trial {
@@ -241,6 +243,19 @@ pub fn Voyage.obey(edit self, order: Order) -> Bool {
           and not has_opened(day.visits, :scupper)
           and has_opened(day.visits, place) == has_found(day.visits, place)
       }
+  }
+
+  // A day starts with the night's loot, and only the lights going out takes that away.
+  claim if result {
+    match order {
+      :lights_out => @souvenirs().is_empty()
+      :next_day => if @phase == :building {
+        @souvenirs() == loot(@days[@days.size - 1].visits)
+      } else {
+        @souvenirs().is_empty()
+      }
+      else => @souvenirs() == old @souvenirs()
+    }
   }
 
   // The dinner is the one that was ordered, and the night is spent on this ship, a room at a time.
@@ -450,6 +465,16 @@ pub fn Voyage.found(self) -> List<Place> {
 
 // Last night's loot, which it has from the start of the day until the lights go out.
 pub fn Voyage.souvenirs(self) -> List<Souvenir> {
+  // It has a souvenir just on the day after it raided that place.
+  claim every souvenir: Souvenir {
+    result.has(souvenir)
+      == (@phase is :building | :dinner and any index, day in @days {
+        @day_number() == index + 2 and has_opened(day.visits, souvenir.place)
+      })
+  }
+
+  claim result.size <= 2
+
   if @phase is :morning | :over(_) or @day_number() == 1 { return [] }
   loot(@days[@day_number() - 2].visits)
 }
