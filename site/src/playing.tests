@@ -52,9 +52,12 @@ pub fn hide_prawn(tab: BrowserTab, place: Str) {
   tab.click(css("[role=option]", showing: place))
 }
 
-// Day 3's verdict on seed 7, after a plain tube, with the knot trial's prawn in hand.
+// The start of day 3 on seed 7, with both spares and the knot trial's prawn in hand.
+pub fn day_three() -> BrowserTab { set_sail(dinners: ["box", "box+knot"], seed: 7) }
+
+// That day's verdict, after a plain tube.
 pub fn evening_with_a_prawn() -> BrowserTab {
-  tab = set_sail(dinners: ["box", "box+knot"], seed: 7)
+  tab = day_three()
   build(tab, ["flap tube"])
   serve(tab)
   tab
