@@ -1,6 +1,10 @@
 // A press of Enter or Space that's late, or one too many, never costs a move.
+import json { Json }
 import test_tabs { BrowserTab, css, wait }
-import ./playing { build, day_three, evening_with_a_prawn }
+import ./playing {
+  build, day_three, evening_with_a_prawn, fasten, live_a_day, orders_for, save_text, set_sail,
+}
+import ./rules/voyage { Order, Voyage }
 
 with test_tabs
 
@@ -58,4 +62,85 @@ test "one Enter too many on the trail leaves the last clue to be read" {
   expect tab.is_focused("Start day 4")
   tab.press("enter")
   expect tab.is_visible("Day 4 of 12")
+}
+
+data Save { seed: Int, orders: List<Order> = [] }
+Save is Json
+
+fn saved_voyage(tab: BrowserTab) -> Voyage {
+  save = json.decode<Save>(tab.stored(:local, "voyage") else "")
+  Voyage(save.seed, orders: save.orders)
+}
+
+// The first press is the keeper's choice. Wherever the page then puts the focus, at once or when a
+// dinner has played itself out, the presses that follow aren't.
+fn expect_only_first_press_to_count(tab: BrowserTab, key: Str) {
+  tab.press(key)
+  chosen = saved_voyage(tab)
+  for count in 0..8 {
+    if count >= 6 and tab.is_visible("Pause") { wait(8s) }
+    tab.press(key)
+  }
+
+  is_unchanged = saved_voyage(tab) == chosen
+  expect is_unchanged
+}
+
+// The controls that Tab stops at, down to the gates.
+fn tab_stops(tab: BrowserTab) -> List<Text> {
+  var names = List<Text>()
+  tab.focus("How to play")
+  while tab.count(css(".route :focus, .notebook :focus")) == 0 {
+    names.push(tab.name_of(css(":focus")))
+    tab.press("tab")
+  }
+
+  names
+}
+
+fn go_to(tab: BrowserTab, orders: [Order], clicks: [Text]) {
+  tab.store(:local, "bench", `{"rows": [{"id": 0, "layer": {"vessel": "tube"}}]}`)
+  tab.store(:local, "voyage", save_text(7, orders))
+  tab.reload()
+  tab.set_frame_rate(1)
+  for button in clicks { tab.click(button) }
+}
+
+test "from any control, at any time of day, only the first press of a key can change the voyage" {
+  set_time_limit(120s)
+
+  // This voyage has a prawn in hand on day 3, and ends after its fifth night.
+  orders = orders_for(["box", "box+knot", "tube", "jar", "box+hook"])
+  (count, clicks): (Int, List<Text>) = each(
+    (6, []),
+    (7, []),
+    (7, ["Skip to the end"]),
+    (8, []),
+    (8, ["Follow the marks"]),
+    (8, ["Follow the marks", "Follow the marks"]),
+    (14, ["Follow the marks", "Follow the marks", "Follow the marks", "Follow the marks"]),
+    (15, []),
+  )
+
+  key = each("enter", "space")
+  tab = set_sail()
+  go_to(tab, orders[..count], clicks)
+  controls = tab_stops(tab)
+  expect controls.size > 2
+  for control in controls {
+    go_to(tab, orders[..count], clicks)
+    tab.focus(control)
+    expect_only_first_press_to_count(tab, key)
+  }
+}
+
+test "a dinner that has no steps still stops at its verdict" {
+  tab = day_three()
+  build(tab, ["screw jar"])
+  fasten(tab, "Upper", 1, "Padlock")
+  tab.type("The key is", "in vessel 1, the screw jar")
+  live_a_day(tab)
+  tab.focus("Lower it into the tank")
+  expect_only_first_press_to_count(tab, "enter")
+  expect tab.is_visible("Inkling is sulking") and tab.count(css(".steps li")) == 0
 }
