@@ -1,7 +1,7 @@
 // What has to be in sight, on screens that are too small for the whole panel.
 import json
 import random
-import test_tabs { BrowserTab, css }
+import test_tabs { BrowserTab, css, wait }
 import ./playing { evening_with_a_prawn, follow_the_marks, hide_prawn, set_sail }
 import ./rules/draft { Draft, Row }
 import ./rules/samples { random_puzzle }
@@ -63,6 +63,28 @@ test "nothing covers the control that has the keyboard's focus, at any time of d
     expect_focus_in_sight(tab)
     tab.click(css(".onward"))
   }
+}
+
+fn expect_focus_at_rest(tab: BrowserTab, height: Int) {
+  focused = tab.bounding_box(css(":focus"))
+  expect focused.y >= 0.0 and focused.y + focused.height <= F64(height)
+  expect not focused.overlaps(tab.bounding_box(css(".pinned")))
+  tab.press("space")
+  wait(1s)
+  expect tab.bounding_box(css(":focus")) == focused
+}
+
+test "the end of a dinner or a trail has the focus in the clear, and Space doesn't scroll it away" {
+  set_time_limit(120s)
+  (width, height) = screens[each(0..screens.size)]
+  tab = evening_with_a_prawn()
+  tab.resize(width, height)
+  tab.click("Watch again")
+  tab.click("Skip to the end")
+  expect_focus_at_rest(tab, height)
+  tab.click("Turn out the lights")
+  follow_the_marks(tab)
+  expect_focus_at_rest(tab, height)
 }
 
 test "on any screen, the prawn's choice is in sight with the lights' button, and covers no control" {

@@ -40,7 +40,10 @@ pub view Dinner(day: Day) {
       <Steps beats={so_far}/>
     </div>
   } else {
-    <h2>"Inkling is {day.mood.name}"</h2>
+    // A key that comes late lands here, where it neither gives an order nor scrolls the page.
+    <h2 tabindex="-1" autofocus={@has_focus} on.keydown.space={event.prevent_default()}>
+      "Inkling is {day.mood.name}"
+    </h2>
     <p role="status">{words.verdict(day)}</p>
     <Reward lead="It passed" trials={day.passed}/>
     if day.dinner.is_solved {
@@ -52,7 +55,7 @@ pub view Dinner(day: Day) {
     // The choice is pinned with the button, so that the lights can't go out with it out of sight.
     <div class="pinned">
       if game.now.prawns > 0 { <PrawnPicker/> }
-      <button class="primary onward" autofocus={@has_focus} on.click={game.give(:lights_out)}>
+      <button class="primary onward" on.click={game.give(:lights_out)}>
         "Turn out the lights"
       </button>
     </div>

@@ -128,10 +128,10 @@ test "the end of a dinner hands the focus on from its own controls, each time th
     tab.focus("Repertoire")
     tab.focus(control)
     wait(6s)
-    expect tab.is_focused("Turn out the lights")
+    expect tab.is_focused(css("h2", text: "Inkling is delighted"))
     tab.click("Watch again")
   }
 
   wait(6s)
-  expect tab.is_focused("Turn out the lights")
+  expect tab.is_focused(css("h2", text: "Inkling is delighted"))
 }

@@ -60,8 +60,11 @@ pub view Morning(visits: [Visit], prawn: Place?) {
   if game.is_telling {
     <button class="follow" autofocus on.click={game.advance()}>"Follow the marks"</button>
   } else {
-    <p class="muted">"The trail ends here."</p>
-    <button class="primary onward pinned" autofocus on.click={game.give(:next_day)}>
+    // One key too many lands here, where it neither gives an order nor scrolls the page.
+    <p class="muted" tabindex="-1" autofocus on.keydown.space={event.prevent_default()}>
+      "The trail ends here."
+    </p>
+    <button class="primary onward pinned" on.click={game.give(:next_day)}>
       if game.now.ending() is none {
         "Start day {game.now.day_number() + 1}"
       } else {

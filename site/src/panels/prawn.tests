@@ -105,8 +105,8 @@ test "a tab that has missed another's choice shows it, and doesn't spend the pra
 
 test "a prawn can be hidden by keyboard" {
   tab = evening_with_a_prawn()
-  expect tab.is_focused("Turn out the lights")
-  for key in ["shift+tab", "enter", "down", "down", "enter"] { tab.press(key) }
+  expect tab.is_focused(css("h2", text: "Inkling is delighted"))
+  for key in ["tab", "tab", "tab", "enter", "down", "down", "enter"] { tab.press(key) }
   expect choice(tab) == ["Radio cabinet"] and tab.is_focused("Hide a prawn")
   for key in ["tab", "enter"] { tab.press(key) }
   expect tab.is_visible("The next morning") and tab.is_visible("0 prawns in hand")
