@@ -1,5 +1,5 @@
-import test_tabs { css }
-import ../playing { build, follow_the_marks, serve_and_sleep, set_sail }
+import test_tabs { BrowserTab, css }
+import ../playing { build, day_three, follow_the_marks, serve_and_sleep, set_sail }
 
 with test_tabs
 
@@ -37,4 +37,25 @@ test "spare latches keep the octopus in, and run out after two" {
   follow_the_marks(tab)
   expect tab.has_text(css(".clues"), "The knot is covered in sucker marks, but it held.")
   expect tab.count(css(".at-tank_lid .is-knot")) == 1
+}
+
+fn lid_needs(tab: BrowserTab) -> List<Text> { tab.texts(css(".route li:first-child .need")) }
+
+test "a spare is fitted only once its latch has been picked" {
+  tab = day_three()
+  tab.focus("Add a latch to the tank lid")
+  for key in ["enter", "space"] {
+    for _ in 0..4 { tab.press(key) }
+    expect tab.is_visible("2 spare latches") and lid_needs(tab) == ["slide"]
+  }
+
+  match each("keys", "clicks", "taps") {
+    "keys" => for key in ["enter", "down", "down", "down", "down", "enter"] { tab.press(key) }
+    "clicks" => for control in ["Add a latch to the tank lid", "Fit a padlock"] {
+      tab.click(control)
+    }
+    else => for control in ["Add a latch to the tank lid", "Fit a padlock"] { tab.tap(control) }
+  }
+
+  expect tab.is_visible("1 spare latch") and lid_needs(tab) == ["unlock", "slide"]
 }
