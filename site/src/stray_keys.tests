@@ -74,23 +74,23 @@ fn saved_voyage(tab: BrowserTab) -> Voyage {
 
 // The first press is the keeper's choice. Wherever the page then puts the focus, at once or when a
 // dinner has played itself out, the presses that follow aren't.
-fn expect_only_first_press_to_count(tab: BrowserTab, key: Str) {
-  tab.press(key)
+fn expect_only_first_press_to_count(tab: BrowserTab) {
+  tab.press("enter")
   chosen = saved_voyage(tab)
   for count in 0..8 {
     if count >= 6 and tab.is_visible("Pause") { wait(8s) }
-    tab.press(key)
+    tab.press(if count % 3 == 1 { "space" } else { "enter" })
   }
 
   is_unchanged = saved_voyage(tab) == chosen
   expect is_unchanged
 }
 
-// The controls that Tab stops at, down to the gates.
+// The controls that Tab stops at, down to the notebook, which gives no orders.
 fn tab_stops(tab: BrowserTab) -> List<Text> {
   var names = List<Text>()
   tab.focus("How to play")
-  while tab.count(css(".route :focus, .notebook :focus")) == 0 {
+  while tab.count(css(".notebook :focus")) == 0 {
     names.push(tab.name_of(css(":focus")))
     tab.press("tab")
   }
@@ -122,7 +122,6 @@ test "from any control, at any time of day, only the first press of a key can ch
     (15, []),
   )
 
-  key = each("enter", "space")
   tab = set_sail()
   go_to(tab, orders[..count], clicks)
   controls = tab_stops(tab)
@@ -130,7 +129,7 @@ test "from any control, at any time of day, only the first press of a key can ch
   for control in controls {
     go_to(tab, orders[..count], clicks)
     tab.focus(control)
-    expect_only_first_press_to_count(tab, key)
+    expect_only_first_press_to_count(tab)
   }
 }
 
@@ -141,6 +140,6 @@ test "a dinner that has no steps still stops at its verdict" {
   tab.type("The key is", "in vessel 1, the screw jar")
   live_a_day(tab)
   tab.focus("Lower it into the tank")
-  expect_only_first_press_to_count(tab, "enter")
+  expect_only_first_press_to_count(tab)
   expect tab.is_visible("Inkling is sulking") and tab.count(css(".steps li")) == 0
 }
