@@ -59,6 +59,9 @@ pub view Needs(place: Place) {
 view SpareMenu(gate: Place) {
   <menus.Menu class="small spare" aria-label="Add a latch to the {gate.label}">
     view label() { "+ latch" }
+
+    // A menu opens with the focus on its first item, and a spare is final.
+    <menus.MenuItem on.click={}>"Not now"</menus.MenuItem>
     for latch in latches {
       <menus.MenuItem aria-label="Fit a {latch.label}" on.click={game.give(:fit(gate, latch))}>
         <Badge piece={latch}/>
