@@ -1,6 +1,6 @@
 // Steps that the page tests share.
 import json
-import test_tabs { BrowserTab, css, open_tab }
+import test_tabs { BoundingBox, BrowserTab, css, open_tab }
 import ./rules/samples { puzzle_named }
 import ./rules/voyage { Order }
 
@@ -71,4 +71,11 @@ pub fn live_a_day(tab: BrowserTab) {
   serve_and_sleep(tab)
   follow_the_marks(tab)
   tab.click(css(".onward"))
+}
+
+pub fn is_inside(inner: BoundingBox, outer: BoundingBox) -> Bool {
+  outer.x <= inner.x
+    and inner.x + inner.width <= outer.x + outer.width
+    and outer.y <= inner.y
+    and inner.y + inner.height <= outer.y + outer.height
 }
