@@ -1,20 +1,11 @@
 // What has to be in sight, on screens that are too small for the whole panel.
-import json
 import random
 import test_tabs { BrowserTab, css, wait }
-import ./playing { evening_with_a_prawn, follow_the_marks, hide_prawn, set_sail }
-import ./rules/draft { Draft, Row }
-import ./rules/samples { random_puzzle }
+import ./playing { evening_with_a_prawn, fill_bench, follow_the_marks, hide_prawn, set_sail }
 
 with test_tabs
 
 const screens = [(360, 640), (390, 800), (800, 360), (1280, 480)]
-
-fn fill_bench(tab: BrowserTab, edit rng: random.Rng) {
-  puzzle = random_puzzle(edit rng)
-  rows = List.filled_by(puzzle.layers.size, id => Row { id, layer: puzzle.layers[id] })
-  tab.store(:local, "bench", json.encode(Draft { rows, key_depth: puzzle.key_depth }))
-}
 
 test "the whole forecast comes before the button that serves the dinner" {
   set_time_limit(120s)

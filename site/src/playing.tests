@@ -1,7 +1,9 @@
 // Steps that the page tests share.
 import json
+import random
 import test_tabs { BoundingBox, BrowserTab, css, open_tab }
-import ./rules/samples { puzzle_named }
+import ./rules/draft { Draft, Row }
+import ./rules/samples { puzzle_named, random_puzzle }
 import ./rules/voyage { Order }
 
 // Each of `dinners` is a day gone by, with its layers from the outside in, as in "box+hook flask".
@@ -30,6 +32,12 @@ pub fn set_sail(dinners: [Str] = [], seed: Int = 1) -> BrowserTab {
 pub fn build(tab: BrowserTab, vessels: [Str]) {
   while tab.count(css(".layer")) > 0 { tab.click("Remove vessel 1") }
   for vessel in vessels { tab.click("Wrap it in a {vessel}") }
+}
+
+pub fn fill_bench(tab: BrowserTab, edit rng: random.Rng) {
+  puzzle = random_puzzle(edit rng)
+  rows = List.filled_by(puzzle.layers.size, id => Row { id, layer: puzzle.layers[id] })
+  tab.store(:local, "bench", json.encode(Draft { rows, key_depth: puzzle.key_depth }))
 }
 
 pub fn fasten(tab: BrowserTab, side: Str, vessel: Int, latch: Str) {
