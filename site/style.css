@@ -23,7 +23,8 @@ main {
   gap: 0.9rem;
 }
 
-.stage { grid-area: stage; position: relative; border-radius: 1rem; overflow: hidden; }
+.stage-area { grid-area: stage; }  /* A sticky stage would slide out of a bare grid area. */
+.stage { position: relative; border-radius: 1rem; overflow: hidden; }
 .stage > svg { display: block; width: 100%; }
 
 .panel {
@@ -88,4 +89,18 @@ main {
   .page { padding-inline: 0.6rem; }
   main { grid-template: "stage" "panel" "trials" "route" / minmax(0, 1fr); }
   .panel { padding: 0.8rem; }
+}
+
+/* A phone on its side, as in game.stet. The picture, which is 8 by 5, is never taller than the
+   screen, and stays beside the panel as that's scrolled. With the welcome it may be taller. */
+@media (35rem <= width <= 62rem) and (height <= 30rem) {
+  main {
+    grid-template:
+      "stage panel" "trials trials" "route route" /
+      minmax(0, calc((100svh - 1.2rem) * 1.6)) minmax(19rem, 1fr);
+    column-gap: 0.6rem;
+    scroll-margin-top: 0.6rem;
+  }
+  .stage:not(:has(.welcome)) { position: sticky; top: 0.6rem; }
+  main .stage .thought { --badge-size: max(1.1rem, 2.4vw); }
 }

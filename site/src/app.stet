@@ -20,8 +20,8 @@ fn start_over() {
 view Page() {
   <div class="page dark">
     <Masthead on.restart={start_over()}/>
-    <main>
-      <Stage/>
+    <main id="main">
+      <div class="stage-area"><Stage/></div>
       <section class="panel light" tabindex="-1">
         match (game.now.phase, game.today) {
           (:dinner, some(day)) => <Dinner day={day}/>

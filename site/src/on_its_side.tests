@@ -1,7 +1,9 @@
 // On a phone that's on its side, the picture and the words about it are on the screen together.
 import random
 import test_tabs { BoundingBox, BrowserTab, becomes_true, css, wait }
-import ./playing { build, day_three, fill_bench, hide_prawn, is_inside }
+import ./playing {
+  build, day_three, evening_with_a_prawn, fill_bench, follow_the_marks, hide_prawn, is_inside,
+}
 
 with test_tabs
 
@@ -28,6 +30,12 @@ test "a tube's dinner, its verdict and its morning need no scrolling" {
   expect_on_screen(tab, phone, [css(".tank"), css(".panel h2")])
   tab.click("Turn out the lights")
   expect_on_screen(tab, phone, [css(".cutaway"), "Follow the marks"])
+}
+
+fn reload_from_the_top(tab: BrowserTab) {
+  tab.scroll_by(css(".page"), 0.0, -5000.0)
+  tab.reload()
+  wait(500ms)  // For the first frame.
 }
 
 test "whatever the puzzle, and however its story starts or ends, the picture is beside the words" {
@@ -59,14 +67,48 @@ test "whatever the puzzle, and however its story starts or ends, the picture is 
   tab.click("Skip to the end")
   expect_on_screen(tab, phone, at_verdict)
 
-  tab.scroll_by(css(".page"), 0.0, -5000.0)
-  tab.reload()
+  reload_from_the_top(tab)
   expect_on_screen(tab, phone, at_dinner)
   tab.click("Skip to the end")
   hide_prawn(tab, "Radio cabinet")
   tab.click("Turn out the lights")
   expect_on_screen(tab, phone, in_the_morning)
-  tab.scroll_by(css(".page"), 0.0, -5000.0)
-  tab.reload()
+  reload_from_the_top(tab)
   expect_on_screen(tab, phone, in_the_morning)
+}
+
+test "the next day's workbench is seen from its top, and the picture stays beside it" {
+  phone = phones[0]
+  tab = evening_with_a_prawn()
+  tab.resize(phone.0, phone.1)
+  tab.click("Turn out the lights")
+  follow_the_marks(tab)
+  tab.click("Start day 4")
+  expect_on_screen(tab, phone, [css(".tank"), css(".panel h2")])
+  for vessel in ["screw jar", "sliding box", "plugged flask"] { tab.click("Wrap it in a {vessel}") }
+  tab.scroll_by(css(".shelf"), 0.0, 150.0)
+  expect tab.bounding_box(css(".panel h2")).y < 0.0
+  expect_on_screen(tab, phone, [css(".tank"), "Remove vessel 4"])
+}
+
+test "a dinner that ends while the keeper reads the notebook doesn't scroll the page" {
+  tab = day_three()
+  tab.resize(844, 390)
+  tab.click("Lower it into the tank")
+  wait(1s)
+  tab.click("Log")
+  title = tab.bounding_box(css("h1"))
+  expect tab.is_visible("Pause")
+  expect becomes_true(20s, () => tab.is_visible("Watch again"))
+  expect tab.bounding_box(css("h1")) == title and tab.is_focused("Log")
+}
+
+test "the picture keeps clear of the trials and the gates, however far the page is scrolled" {
+  tab = day_three()
+  tab.resize(800, 360)
+  for control in ["Lower it into the tank", "Add a latch to the tank lid", "Repertoire"] {
+    tab.focus(control)
+    picture = tab.bounding_box(css(".stage"))
+    expect not tab.bounding_boxes(css(":focus, .trials, .route")).any(it => it.overlaps(picture))
+  }
 }

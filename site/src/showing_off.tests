@@ -199,7 +199,8 @@ test "when it needs all eight, the souvenirs are put down until the verdict" {
 test "on a phone, the souvenirs are big enough to make out, and no thought covers them" {
   set_time_limit(120s)
   tab = watch(four_days, "tube+knot+knot box+knot+knot box+knot")
-  tab.resize(360, 640)
+  (width, height) = each((360, 640), (667, 375))
+  tab.resize(width, height)
   while tab.is_visible("One step") {
     wait(1s)
     thought = tab.bounding_box(css(".thought"))

@@ -14,6 +14,12 @@ pub view Dinner(day: Day) {
   // A dinner ends by itself, so its verdict takes the focus only if the commentary had it.
   var has_focus = true
 
+  task show_verdict {
+    run while game.beat is none and @has_focus
+
+    game.fill_short_screen()
+  }
+
   if game.beat is some(beat) {
     so_far = day.dinner.beats[..game.position + 1]
     <div class="commentary" on.focusin={@has_focus = true} on.focusout={@has_focus = false}>
