@@ -1,5 +1,5 @@
-import test_tabs { css }
-import ../playing { build, fasten, set_sail }
+import test_tabs { BrowserTab, css, open_tab }
+import ../playing { build, fasten, is_inside, set_sail }
 
 with test_tabs
 
@@ -93,4 +93,29 @@ test "a vessel can be added whatever the ids in the saved workbench" {
   tab.store(:local, "bench", `{"rows": [{"id": 9223372036854775807, "layer": {"vessel": "box"}}]}`)
   tab.click("Wrap it in a screw jar")
   expect tab.texts(css(".layer strong")) == ["Screw jar", "Sliding box"]
+}
+
+fn expect_crosses_on_the_bench(tab: BrowserTab, count: Int) {
+  bench = tab.bounding_box(css(".panel"))
+  for vessel in 1..=count {
+    expect is_inside(tab.bounding_box("Remove vessel {vessel}"), bench)
+  }
+
+  expect not tab.overflows_horizontally(css("html"))
+}
+
+test "at 320 wide, the crosses that remove a vessel are on the workbench" {
+  set_time_limit(120s)
+  tab = open_tab("/")
+  tab.set_frame_rate(2)
+  tab.resize(320, 640)
+  expect_crosses_on_the_bench(tab, 2)
+  for vessel in ["screw jar", "flap tube"] { tab.click("Wrap it in a {vessel}") }
+  expect_crosses_on_the_bench(tab, 4)
+  for vessel in 1..=4 {
+    fasten(tab, "Upper", vessel, "Padlock")
+    fasten(tab, "Lower", vessel, "Knot")
+  }
+
+  expect_crosses_on_the_bench(tab, 4)
 }
