@@ -18,8 +18,15 @@
 
 .layers :global(ul) { gap: 0.25rem; margin: 0; }
 .layers :global(li) { gap: 0.15rem; padding: 0.2rem; }
-.layer { display: flex; flex: 1; align-items: center; gap: 0.3rem; }
-.layer strong { flex: 1; padding-left: 0.15rem; font-size: 0.85rem; line-height: 1.1; }
+.layer {
+  container-type: inline-size;
+  display: flex;
+  flex: 1;
+  flex-wrap: wrap;
+  align-items: center;
+  gap: 0.3rem;
+}
+.layer strong { flex: 1; min-width: 0; padding-left: 0.15rem; font-size: 0.85rem; line-height: 1.1; }
 
 .latch-picker {
   --badge-size: 1.6rem;
@@ -30,6 +37,12 @@
   padding-block: 0;
   padding-left: 0.4rem;
   font-size: 0.75rem;
+}
+
+/* Where one line is too short, the latches and the cross go under the vessel's name. */
+@container (width < 16.9rem) {
+  .layer strong { flex-basis: calc(100% - 3rem); }
+  .latch-picker { flex-grow: 1; }
 }
 
 .choice { display: grid; flex: 1; text-align: left; }
