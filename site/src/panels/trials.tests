@@ -1,5 +1,5 @@
 import test_tabs { BrowserTab, css }
-import ../playing { build, fasten, follow_the_marks, live_a_day, set_sail }
+import ../playing { build, fasten, follow_the_marks, live_a_day, serve_and_sleep, set_sail }
 
 with test_tabs
 
@@ -83,4 +83,32 @@ test "the log has the trials that each day passed or missed, once its dinner has
   tab.click("Skip to the end")
   expect tab.texts(css("tbody tr > :nth-child(4)"))
     == ["", "", "Passed the hook trial. Missed the knot trial."]
+}
+
+test "the trials of a lost voyage stay open until its ending is shown, and no longer" {
+  tab = set_sail(dinners: ["flask", "flask", "flask", "flask"], seed: 7)
+  build(tab, ["plugged flask"])
+  serve_and_sleep(tab)
+  follow_the_marks(tab)
+  expect standings(tab)[2..] == ["Open, due on day 7", "Open, due on day 9"]
+  tab.click("See how it ends")
+  for _ in 0..2 {
+    expect standings(tab)
+      == ["Missed on day 3", "Missed on day 5", "The voyage ended first", "The voyage ended first"]
+    expect tab.is_visible("The captain steps in") and tab.is_visible("0 of 4 trials passed")
+    tab.reload()
+  }
+
+  tab.click("Sail again")
+  expect tab.count(css(".trial.is-open")) == 4
+}
+
+test "an escape leaves the trials that were passed or missed as they were" {
+  tab = set_sail(dinners: ["box", "box+knot", "tube", "jar", "box+hook"], seed: 7)
+  expect standings(tab) == ["Passed", "Missed on day 5", "The voyage ended first", "Passed"]
+  expect tab.is_visible("Gone to sea") and tab.is_visible("2 of 4 trials passed")
+  expect tab.is_visible("No stars")
+  tab.click("Log")
+  expect tab.texts(css("tbody tr > :nth-child(4)"))
+    == ["", "Passed the knot trial.", "", "", "Passed the hook trial. Missed the clip trial."]
 }
