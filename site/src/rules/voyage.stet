@@ -440,6 +440,10 @@ pub fn Voyage.standing(self, trial: Trial) -> Standing {
   claim (result == :passed) == any day in @days { day.passed.has(trial) }
   claim (result == :missed) == (result != :passed and @days.size >= trial.due)
 
+  // A trial is open just while there may still be a dinner that could pass it.
+  claim (result == :open)
+    == (result != :passed and @days.size < trial.due and @phase is not :over(_))
+
   if has_passed(@days, trial) { return :passed }
   if @days.size < trial.due { :open } else { :missed }
 }
