@@ -28,8 +28,8 @@ ol {
 small { display: flex; align-items: center; gap: 0.2rem; color: #a9c0cc; }
 .is-passed { box-shadow: inset 0 0 0 1.5px #8fe8b4; }
 .is-passed small { color: #8fe8b4; }
-.is-missed h3 { color: #a9c0cc; text-decoration: line-through; }
-.is-missed .pieces { opacity: 0.35; filter: grayscale(1); }
+:is(.is-missed, .is-cut_short) h3 { color: #a9c0cc; text-decoration: line-through; }
+:is(.is-missed, .is-cut_short) .pieces { opacity: 0.35; filter: grayscale(1); }
 
 @media (max-width: 75rem) {
   .trials { flex-direction: column; align-items: stretch; }

@@ -36,6 +36,7 @@ fn progress(trial: Trial, standing: Standing) -> Text {
     :open => "Open, due on day {trial.due}"
     :passed => "Passed"
     :missed => "Missed on day {trial.due}"
+    :cut_short => "The voyage ended first"
   }
 }
 

@@ -89,12 +89,13 @@ test "a hundred voyages with prawns have the forecasts, dinners, trials and nigh
       for idea in ideas { record.add(forecast(voyage, idea)) }
       expect voyage.obey(:serve(ideas[if rng.chance(0.1) { 1 } else { 0 }]))
       if voyage.obey(:hide_prawn(diversions[rng.below(diversions.size)])) { prawns_spent += 1 }
-      expect voyage.obey(:lights_out) and voyage.obey(:next_day)
+      expect voyage.obey(:lights_out)
 
       day = voyage.days[voyage.days.size - 1]
       record.add("{day.mood.name} {voyage.spirits} {voyage.prawns} {transcript(day.dinner)}")
       for trial in Trial.all { record.add("{voyage.standing(trial).name} ") }
       for visit in day.visits { record.add("{visit.place.name} {transcript(visit.attempt)}") }
+      expect voyage.obey(:next_day)
     }
 
     :over(ending) = voyage.phase else panic("it never ended")

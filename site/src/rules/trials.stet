@@ -12,7 +12,8 @@ pub table Trial | place: Place | due: Int {
   fourth        | :flag_locker | 9
 }
 
-pub type Standing = open | passed | missed
+// A trial is cut short if the voyage ends while it's open.
+pub type Standing = open | passed | missed | cut_short
 
 // Every ship that's dealt has a latch at each of those places.
 pub fn Trial.latch(self, ship: Ship) -> Latch? { ship.fastening(@place).upper }

@@ -426,6 +426,7 @@ pub fn Voyage.would_pass(self, puzzle: Puzzle) -> List<Trial> {
       == (puzzle.flaw() is none
         and trial.is_met_by(@ship, puzzle)
         and @days.size < trial.due
+        and @phase is not :over(_)
         and every day in @days { not meets(day, @ship, trial) })
   }
 
@@ -445,7 +446,8 @@ pub fn Voyage.standing(self, trial: Trial) -> Standing {
     == (result != :passed and @days.size < trial.due and @phase is not :over(_))
 
   if has_passed(@days, trial) { return :passed }
-  if @days.size < trial.due { :open } else { :missed }
+  if @days.size >= trial.due { return :missed }
+  if @phase is :over(_) { :cut_short } else { :open }
 }
 
 pub fn Voyage.trials_passed(self) -> Int { Trial.all.count(trial => has_passed(@days, trial)) }
