@@ -1,5 +1,7 @@
-import test_tabs { BrowserTab, css, open_tab }
-import ./playing { follow_the_marks, orders_for, save_text, set_sail }
+import test_tabs { BrowserTab, css, open_blank_tab, open_tab }
+import ./playing {
+  build, fasten, follow_the_marks, hide_prawn, live_a_day, orders_for, save_text, serve, set_sail,
+}
 
 with test_tabs
 
@@ -93,4 +95,38 @@ test "a press never changes a voyage that the tab wasn't showing, and the tab ca
     tab.reload()
     expect standing(tab) == shown
   }
+}
+
+// Keepers' browsers hold saves like this, so it must never change. It has every kind of order.
+const saved_day_two = `{"seed":7,"orders":[{"serve":{"layers":[{"vessel":"box"}],"key_depth":0}},"lights_out","next_day",{"fit":["deck_hatch","clip"]},{"serve":{"layers":[{"vessel":"box","upper":"knot"}],"key_depth":0}},{"hide_prawn":"radio"}]}`
+
+test "a save is written letter for letter as it always was" {
+  tab = set_sail(seed: 7)
+  build(tab, ["sliding box"])
+  live_a_day(tab)
+  tab.click("Add a latch to the deck hatch")
+  tab.click("Fit a spring clip")
+  fasten(tab, "Upper", 1, "Knot")
+  serve(tab)
+  hide_prawn(tab, "Radio cabinet")
+  expect tab.stored(:local, "voyage") == saved_day_two
+}
+
+test "a save with every kind of order opens where it left off" {
+  tab = open_blank_tab()
+  tab.store(:local, "voyage", saved_day_two)
+  tab.visit("/")
+  tab.click("Skip to the end")
+  for words in [
+    "Day 2 of 12", "Inkling is amused", "Spirits 56", "1 prawn in hand", "1 spare latch",
+  ] {
+    expect tab.is_visible(words)
+  }
+
+  expect tab.texts(css(".prawn-picker > button")) == ["Radio cabinet"]
+  expect tab.texts(css(".route li:nth-child(3) :is(h3, .need)")) == ["Deck hatch", "press", "twist"]
+  tab.click("Turn out the lights")
+  follow_the_marks(tab)
+  expect tab.texts(css(".clues h3")) == ["Tank lid", "Radio cabinet"]
+  expect tab.is_visible("The prawn in the radio cabinet was eaten.")
 }

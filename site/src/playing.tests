@@ -3,6 +3,7 @@ import json
 import random
 import test_tabs { BoundingBox, BrowserTab, css, open_tab }
 import ./rules/draft { Draft, Row }
+import ./rules/puzzle { Puzzle }
 import ./rules/samples { puzzle_named, random_puzzle }
 import ./rules/voyage { Order }
 
@@ -22,9 +23,13 @@ pub fn save_text(seed: Int, orders: [Order]) -> Text {
 
 // Opens the page on a known voyage, since the seed decides the ship's latches and the hunches.
 pub fn set_sail(dinners: [Str] = [], seed: Int = 1) -> BrowserTab {
+  resume(seed, orders_for(dinners))
+}
+
+pub fn resume(seed: Int, orders: [Order]) -> BrowserTab {
   tab = open_tab("/")
   tab.set_frame_rate(2)
-  tab.store(:local, "voyage", save_text(seed, orders_for(dinners)))
+  tab.store(:local, "voyage", save_text(seed, orders))
   tab
 }
 
@@ -35,7 +40,10 @@ pub fn build(tab: BrowserTab, vessels: [Str]) {
 }
 
 pub fn fill_bench(tab: BrowserTab, edit rng: random.Rng) {
-  puzzle = random_puzzle(edit rng)
+  put_on_bench(tab, random_puzzle(edit rng))
+}
+
+pub fn put_on_bench(tab: BrowserTab, puzzle: Puzzle) {
   rows = List.filled_by(puzzle.layers.size, id => Row { id, layer: puzzle.layers[id] })
   tab.store(:local, "bench", json.encode(Draft { rows, key_depth: puzzle.key_depth }))
 }

@@ -1,5 +1,5 @@
 import test_tabs { BrowserTab, css, open_tab }
-import ../playing { build, fasten, is_inside, set_sail }
+import ../playing { build, day_three, fasten, is_inside, set_sail }
 
 with test_tabs
 
@@ -29,6 +29,22 @@ test "a fifth vessel can't be added" {
   tab = set_sail()
   build(tab, ["screw jar", "screw jar", "screw jar", "screw jar"])
   expect tab.is_disabled("Wrap it in a flap tube")
+}
+
+test "the workbench says that it's full at the fourth vessel" {
+  tab = set_sail(seed: 7)
+  tab.click("Wrap it in a screw jar")
+  expect tab.is_visible("Wrap the crab in up to four vessels, and latch them.")
+  tab.click("Wrap it in a flap tube")
+  expect tab.is_visible("Only four vessels fit in the tank. Drag to reorder them.")
+}
+
+test "a vessel's menu marks the latches that would be new to Inkling" {
+  tab = day_three()
+  tab.click("Upper latch of vessel 1")
+  expect tab.texts(css("[role=option] .badge")) == ["new", "new", "new"]
+  expect ["Hook", "Spring clip", "Knot", "Padlock"].filter(latch => tab.has_text(latch, "new"))
+    == ["Hook", "Spring clip", "Padlock"]
 }
 
 test "vessels can be dragged into another order" {

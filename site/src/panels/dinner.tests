@@ -1,5 +1,6 @@
 import test_tabs { css, wait }
-import ../playing { build, fasten, set_sail }
+import ../playing { build, day_three, fasten, put_on_bench, resume, serve, set_sail }
+import ../rules/samples { five_star_days, puzzle_named }
 
 with test_tabs
 
@@ -62,6 +63,47 @@ test "an impossible puzzle ends in a sulk" {
   tab.click("Skip to the end")
   expect tab.is_visible("Inkling is sulking") and tab.is_visible("Spirits 32")
   expect tab.has_text(css(".panel"), "The key was locked in")
+}
+
+test "a sulk's verdict says whether it ran out of patience or of arms, and has no tally" {
+  (dinner, reason): (Str, Str) = each(
+    ("flask+padlock", "Its patience ran out, though it will remember what didn’t work."),
+    ("tube+clip+clip tube+clip+clip tube+clip", "No octopus has arms enough for that."),
+  )
+
+  tab = day_three()
+  put_on_bench(tab, puzzle_named(dinner))
+  serve(tab)
+  expect tab.texts(css(".panel [role=status]"))[0].starts_with(reason)
+  expect tab.is_visible("Spirits 38") and tab.count(css(".tally")) == 0
+  if dinner == "flask+padlock" { expect tab.count(css(".steps .dead_end")) == 7 }
+}
+
+test "the commentary says when the key goes back for want of an arm" {
+  tab = resume(7, five_star_days(9))
+  put_on_bench(tab, puzzle_named("jar+clip+clip jar+clip+clip box+clip+padlock"))
+  serve(tab)
+  steps = tab.texts(css(".steps span"))
+  expect steps.size == 14 and steps[2] == "Arm 3 holds the jar steady."
+  expect steps[11] == "Arm 8 puts the key back, since no other arm is free."
+  expect tab.is_visible("Inkling is delighted") and tab.is_visible("Spirits 94")
+}
+
+test "steadying a jar for a guess is a what-if, and is marked as a guess" {
+  tab = day_three()
+  build(tab, ["screw jar"])
+  tab.click("Lower it into the tank")
+  var thoughts = List<Text>()
+  while tab.is_visible("One step") {
+    thoughts += tab.texts(css(".thought"))
+    tab.click("One step")
+  }
+
+  expect thoughts == [
+    "No plan. Try sliding?", "No plan. Try pulling?", "No plan. Try unpicking?",
+    "No plan. What if…", "Aha! Twisting!", "The plan",
+  ]
+  expect tab.texts(css(".steps small")) == ["guess", "guess", "guess", "guess", "guess", "plan"]
 }
 
 test "a bare crab can't be served" {

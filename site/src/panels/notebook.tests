@@ -74,3 +74,16 @@ test "the log has a night's prawn only once its trail has been followed" {
   follow_the_marks(tab)
   expect tab.texts(prawns) == ["", "", "The prawn in the radio cabinet was eaten."]
 }
+
+test "the log can be sorted by day, either way" {
+  tab = evening_with_a_prawn()
+  tab.click("Turn out the lights")
+  follow_the_marks(tab)
+  tab.click("Start day 4")
+  tab.click("Log")
+  days = css("tbody tr > :first-child")
+  tab.click("Day")
+  expect tab.texts(days) == ["1", "2", "3"]
+  tab.click("Day")
+  expect tab.texts(days) == ["3", "2", "1"]
+}

@@ -59,3 +59,12 @@ test "a spare is fitted only once its latch has been picked" {
 
   expect tab.is_visible("1 spare latch") and lid_needs(tab) == ["unlock", "slide"]
 }
+
+test "the menu of spares marks the latches that Inkling knows, and can be left with none fitted" {
+  tab = day_three()
+  tab.click("Add a latch to the tank lid")
+  expect tab.texts(css("[role=menuitem] .badge")) == ["it knows this one"]
+  expect tab.has_text("Fit a knot", "it knows this one")
+  tab.click("Not now")
+  expect tab.is_visible("2 spare latches") and not tab.is_visible("Fit a knot")
+}

@@ -96,3 +96,13 @@ pub fn five_star_orders(has_prawns: Bool) -> List<Order> {
 
   orders
 }
+
+// The orders for the five-star voyage's first days.
+pub fn five_star_days(count: Int) -> List<Order> {
+  var orders = five_star_orders(true)
+  while orders.count(order => order == :next_day) > count or orders.last() != :next_day {
+    _ = orders.pop()
+  }
+
+  orders
+}
