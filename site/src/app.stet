@@ -12,6 +12,7 @@ import ./panels/notebook { Notebook }
 import ./panels/route { Route }
 import ./panels/stage { Stage }
 import ./panels/trials { Trials }
+import ./playback
 
 fn start_over() {
   if game.start_over() { bench.start_over() }
@@ -23,7 +24,7 @@ view Page() {
     <main id="main">
       <div class="stage-area"><Stage/></div>
       <section class="panel light" tabindex="-1">
-        match (game.now.phase, game.today) {
+        match (game.now.phase, playback.today) {
           (:dinner, some(day)) => <Dinner day={day}/>
           (:morning, some(day)) => <Morning visits={day.visits} prawn={day.prawn}/>
           (:over(ending), _) => <Farewell ending={ending} on.restart={start_over()}/>

@@ -1,8 +1,8 @@
 // The voyage that's being played. Only its seed and its orders are saved, and the rest is replayed.
 import json { Json }
 import storage
-import ./rules/attempt { Beat }
-import ./rules/night { Visit, finds }
+import ./playback
+import ./rules/night { finds }
 import ./rules/voyage { Order, Voyage }
 
 data Save { seed: Int, orders: List<Order> = [] }
@@ -15,6 +15,7 @@ const on_its_side = "(35rem <= width <= 62rem) and (height <= 30rem)"
 
 var first_seed = Random.below(seed_count)
 live save = storage.slot("voyage", Save { seed: @first_seed }, on.outside_change: keep_up())
+var story = story_of(@save.value)  // The one that's being played back.
 
 // The first ship is saved as soon as it's shown, or a reload would deal another. A save that can't
 // be read may be from another version, so that's left until the keeper gives an order.
@@ -23,39 +24,19 @@ task save_first_ship {
 }
 
 pub live now = Voyage(@save.value.seed, orders: @save.value.orders)
-pub live today = @now.days.last()
 pub live souvenirs = @now.souvenirs()
 
-// A dinner or a night is worked out all at once, and then told a beat or a visit at a time.
-pub var position: Size = 0
-pub var is_paused = false
-var story = story_of(@save.value)  // What `position` is a place in.
-
-live story_length = match @now.phase {
-  :dinner => @today?.dinner.beats.size else 0
-  :morning => @today?.visits.size else 0
-  else => 0
-}
-
-pub live is_telling = @position < @story_length
-
-pub live beat: Beat? = if @now.phase == :dinner and @today is some(day) {
-  day.dinner.beats.get(@position)
-} else {
-  none
-}
-
 // The voyage as far as the keeper has seen it, so that no gauge gives away how a story ends.
-pub live told = if @is_telling { before_last_order(story_of(@save.value)) } else { @now }
+pub live told = if playback.is_telling { before_story() } else { @now }
 
-pub live inspected: List<Visit> = if @now.phase == :morning and @today is some(day) {
-  day.visits[..min(@position, day.visits.size)].list()
+pub live found = if playback.is_telling {
+  @told.found() + finds(playback.inspected)
 } else {
-  []
+  @now.found()
 }
 
-pub live found = if @is_telling { @told.found() + finds(@inspected) } else { @now.found() }
-pub live mind = @beat?.mind else @inspected.last()?.attempt.beats.last()?.mind else @told.mind
+pub live mind =
+  playback.beat?.mind else playback.inspected.last()?.attempt.beats.last()?.mind else @told.mind
 
 // A prawn is spent as the lights go out, so a morning doesn't wait for the end of its trail.
 pub live prawns = if @now.phase == :dinner { @told.prawns } else { @now.prawns }
@@ -67,7 +48,8 @@ fn story_of(saved: Save) -> Save {
   Save { ..saved, orders }
 }
 
-fn before_last_order(saved: Save) -> Voyage {
+fn before_story() -> Voyage {
+  saved = story_of(@save.value)
   Voyage(saved.seed, orders: saved.orders[..saved.orders.size - 1])
 }
 
@@ -90,7 +72,7 @@ pub fn fill_short_screen() {
 
 // A story also starts with no order given, as after a reload or when it's watched again.
 task show_story {
-  run while @is_telling
+  run while playback.is_telling
 
   _ = await Window.next_frame()  // Any sooner, and a page that has just loaded is scrolled back.
   fill_short_screen()
@@ -113,30 +95,10 @@ fn save_over(next: Save) -> Bool {
   is_saved
 }
 
-// A new story is told from its start.
+// A new story is told from its start, whichever tab began it.
 fn keep_up() {
   latest = story_of(@save.value)
   if latest == @story { return }
   @story = latest
-  rewind()
-}
-
-pub fn rewind() {
-  @position = 0
-  @is_paused = false
-}
-
-pub fn advance() {
-  if @is_telling { @position += 1 }
-}
-
-pub fn skip() { @position = @story_length }
-pub fn set_paused(value: Bool) { @is_paused = value }
-
-task play_dinner {
-  run while @beat is not none and not @is_paused
-  restart on @position
-
-  await sleep(if @beat?.lesson == :discovery { 1900ms } else { 1100ms })
-  advance()
+  playback.rewind()
 }

@@ -1,6 +1,7 @@
 // The commentary on a dinner, and the verdict at its end.
 import ../art/hardware { Badge, CrabBadge, KeyBadge, SouvenirBadge }
 import ../game
+import ../playback
 import ../rules/attempt { Beat, dead_ends }
 import ../rules/scene { Scene, Step, Thing }
 import ../rules/souvenirs { carry }
@@ -15,29 +16,29 @@ pub view Dinner(day: Day) {
   var has_focus = true
 
   task show_verdict {
-    run while game.beat is none and @has_focus
+    run while playback.beat is none and @has_focus
 
     game.fill_short_screen()
   }
 
-  if game.beat is some(beat) {
-    so_far = day.dinner.beats[..game.position + 1]
+  if playback.beat is some(beat) {
+    so_far = day.dinner.beats[..playback.position + 1]
     <div class="commentary" on.focusin={@has_focus = true} on.focusout={@has_focus = false}>
       <h2>"Inkling gets to work"</h2>
       <div class="row">
-        <button class="small" autofocus on.click={game.set_paused(not game.is_paused)}>
-          if game.is_paused { "Play" } else { "Pause" }
+        <button class="small" autofocus on.click={playback.set_paused(not playback.is_paused)}>
+          if playback.is_paused { "Play" } else { "Pause" }
         </button>
         <button
           class="small"
           on.click={
-            game.set_paused(true)
-            game.advance()
+            playback.set_paused(true)
+            playback.advance()
           }
         >
           "One step"
         </button>
-        <button class="small" on.click={game.skip()}>"Skip to the end"</button>
+        <button class="small" on.click={playback.skip()}>"Skip to the end"</button>
       </div>
       <Arms scene={beat.scene} step={beat.step}/>
       <p class="patience">
@@ -56,7 +57,7 @@ pub view Dinner(day: Day) {
       <Tally fresh={day.novelty} arms={day.dinner.puzzle.arms_needed()} title="In all"/>
     }
     <Steps beats={day.dinner.beats}/>
-    <div class="row"><button class="small" on.click={game.rewind()}>"Watch again"</button></div>
+    <div class="row"><button class="small" on.click={playback.rewind()}>"Watch again"</button></div>
 
     // The choice is pinned with the button, so that the lights can't go out with it out of sight.
     <div class="pinned">

@@ -1,35 +1,36 @@
-// Following the wet marks. The keeper has inspected the first `game.position` visits, and can see
-// the marks as far as the next one.
+// Following the wet marks. The keeper has inspected the first `playback.position` visits, and can
+// see the marks as far as the next one.
 import ../art/cutaway { Cutaway }
 import ../art/fixtures
 import ../art/hardware { Badge, PrawnBadge }
 import ../game
+import ../playback
 import ../rules/night { Visit }
 import ../rules/ship { Place }
 import ../stories
 import ../words { capitalized }
 
 pub view WetMarks(visits: [Visit], prawn: Place?) {
-  live in_sight = visits[..min(game.position + 1, visits.size)].map(visit => visit.place)
+  live in_sight = visits[..min(playback.position + 1, visits.size)].map(visit => visit.place)
 
   <Cutaway
     ship={game.now.ship}
     found={game.found}
     inkling={if game.now.ending() == :escaped { :missing } else { :in_tank }}
-    open={game.inspected.filter(visit => visit.attempt.is_solved).map(visit => visit.place)}
+    open={playback.inspected.filter(visit => visit.attempt.is_solved).map(visit => visit.place)}
     trails={@in_sight}
     prawn={prawn}
   />
   for index, place in @in_sight key index {
     spot = fixtures.position(place)
     <div class="pin" style.left="{spot.x / 9.6}%" style.top="{(spot.y - 52.0) / 6.0}%">
-      if index < game.inspected.size {
+      if index < playback.inspected.size {
         <span class="number-tag" aria-hidden="true">"{index + 1}"</span>
       } else {
         <button
           class="plain number-tag"
           aria-label="Inspect the {place.label}"
-          on.click={game.advance()}
+          on.click={playback.advance()}
         >
           "?"
         </button>
@@ -43,22 +44,22 @@ pub view Morning(visits: [Visit], prawn: Place?) {
   <h2>"The next morning"</h2>
   <p class="muted">"There are wet marks on the glass. Where did Inkling go?"</p>
   <ol class="clues" aria-live="polite">
-    for index, visit in game.inspected key index {
+    for index, visit in playback.inspected key index {
       <Clue number={index + 1} visit={visit} text={stories.clue(visits, index)}/>
     }
   </ol>
   if prawn is some(place) {
     <p class="prawn-news" role="status">
       <PrawnBadge/>
-      if game.is_telling {
+      if playback.is_telling {
         "You hid a prawn in the {place.label}."
       } else {
         {stories.prawn_news(visits, place)}
       }
     </p>
   }
-  if game.is_telling {
-    <button class="follow" autofocus on.click={game.advance()}>"Follow the marks"</button>
+  if playback.is_telling {
+    <button class="follow" autofocus on.click={playback.advance()}>"Follow the marks"</button>
   } else {
     // One key too many lands here, where it neither gives an order nor scrolls the page.
     <p class="muted" tabindex="-1" autofocus on.keydown.space={event.prevent_default()}>

@@ -4,6 +4,7 @@ import ../art/pose { Activity }
 import ../art/tank { Tank }
 import ../bench
 import ../game
+import ../playback
 import ../rules/scene { Scene }
 import ../words
 import ./dinner { Thought }
@@ -12,7 +13,7 @@ import ./morning { WetMarks }
 
 pub view Stage() {
   <div class="stage" id="stage">
-    if game.now.phase == :morning and game.today is some(day) {
+    if game.now.phase == :morning and playback.today is some(day) {
       <WetMarks visits={day.visits} prawn={day.prawn}/>
     } else if game.now.phase is :over(ending) {
       <Cutaway
@@ -36,13 +37,13 @@ view Daytime() {
     souvenirs={game.souvenirs}
     label="Inkling’s tank, with {words.puzzle_name(@shown.0.puzzle)}"
   />
-  if game.beat is some(beat) { <Thought beat={beat}/> }
+  if playback.beat is some(beat) { <Thought beat={beat}/> }
   if game.now.days.is_empty() { <Welcome/> }
 }
 
 fn in_the_tank() -> (Scene, Activity) {
-  if game.beat is some(beat) { return (beat.scene, :working(beat.step)) }
-  if game.now.phase == :dinner and game.today is some(day) {
+  if playback.beat is some(beat) { return (beat.scene, :working(beat.step)) }
+  if game.now.phase == :dinner and playback.today is some(day) {
     return (day.dinner.beats.last()?.scene else Scene(day.dinner.puzzle), :feeling(day.mood))
   }
 
