@@ -91,16 +91,19 @@ main {
   .panel { padding: 0.8rem; }
 }
 
-/* A phone on its side, as in game.stet. The picture, which is 8 by 5, is never taller than the
-   screen, and stays beside the panel as that's scrolled. With the welcome it may be taller. */
+/* scrolling.stet brings this mark to the top of the screen, wherever it's displayed. */
+#line-up-mark { display: none; scroll-margin-top: 0.6rem; }
+
+/* A phone on its side. The picture, which is 8 by 5, is never taller than the screen, and stays
+   beside the panel as that's scrolled. With the welcome it may be taller. */
 @media (35rem <= width <= 62rem) and (height <= 30rem) {
   main {
     grid-template:
       "stage panel" "trials trials" "route route" /
       minmax(0, calc((100svh - 1.2rem) * 1.6)) minmax(19rem, 1fr);
     column-gap: 0.6rem;
-    scroll-margin-top: 0.6rem;
   }
+  #line-up-mark { display: block; }
   .stage:not(:has(.welcome)) { position: sticky; top: 0.6rem; }
   main .stage .thought { --badge-size: max(1.1rem, 2.4vw); }
 }

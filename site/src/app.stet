@@ -1,8 +1,8 @@
 // A game about building food puzzles for an octopus that remembers how it opened them.
 import widgets/dialog
 import widgets/tooltips
-import ./bench
 import ./game
+import ./keeper
 import ./panels/builder { Builder }
 import ./panels/dinner { Dinner }
 import ./panels/farewell { Farewell }
@@ -13,21 +13,18 @@ import ./panels/route { Route }
 import ./panels/stage { Stage }
 import ./panels/trials { Trials }
 import ./playback
-
-fn start_over() {
-  if game.start_over() { bench.start_over() }
-}
+import ./scrolling { LineUpMark }
 
 view Page() {
   <div class="page dark">
-    <Masthead on.restart={start_over()}/>
-    <main id="main">
-      <div class="stage-area"><Stage/></div>
+    <Masthead on.restart={keeper.start_over()}/>
+    <main>
+      <div class="stage-area"><LineUpMark/><Stage/></div>
       <section class="panel light" tabindex="-1">
         match (game.now.phase, playback.today) {
           (:dinner, some(day)) => <Dinner day={day}/>
           (:morning, some(day)) => <Morning visits={day.visits} prawn={day.prawn}/>
-          (:over(ending), _) => <Farewell ending={ending} on.restart={start_over()}/>
+          (:over(ending), _) => <Farewell ending={ending} on.restart={keeper.start_over()}/>
           else => <Builder/>
         }
       </section>

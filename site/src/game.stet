@@ -10,9 +10,6 @@ Save is Json
 
 const seed_count = 1_000_000
 
-// The screens on which style.css puts the picture beside the panel, though they're narrow.
-const on_its_side = "(35rem <= width <= 62rem) and (height <= 30rem)"
-
 var first_seed = Random.below(seed_count)
 live save = storage.slot("voyage", Save { seed: @first_seed }, on.outside_change: keep_up())
 var story = story_of(@save.value)  // The one that's being played back.
@@ -53,29 +50,11 @@ fn before_story() -> Voyage {
   Voyage(saved.seed, orders: saved.orders[..saved.orders.size - 1])
 }
 
-pub fn give(order: Order) {
-  var trial = copy @now
-  if not trial.obey(order) { return }
-  if not save_over(Save { seed: @save.value.seed, orders: @save.value.orders + [order] }) { return }
-
-  // On a small screen, the button may have been a long way below the picture.
-  if order is not :fit(_, _) | :hide_prawn(_) {
-    Window.scroll_into_view("stage")
-    fill_short_screen()
-  }
-}
-
-// A phone on its side has room for just the picture and the head of the panel.
-pub fn fill_short_screen() {
-  if Window.matches_media(on_its_side) { Window.scroll_to("main") }
-}
-
-// A story also starts with no order given, as after a reload or when it's watched again.
-task show_story {
-  run while playback.is_telling
-
-  _ = await Window.next_frame()  // Any sooner, and a page that has just loaded is scrolled back.
-  fill_short_screen()
+// Returns false if the rules refuse the order, or another tab got in first.
+pub fn record(order: Order) -> Bool {
+  var rehearsal = copy @now
+  if not rehearsal.obey(order) { return false }
+  save_over(Save { seed: @save.value.seed, orders: @save.value.orders + [order] })
 }
 
 // Returns false if another tab got in first.

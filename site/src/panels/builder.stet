@@ -5,6 +5,7 @@ import widgets/menus
 import ../art/hardware { Badge, SouvenirBadge }
 import ../bench
 import ../game
+import ../keeper
 import ../rules/draft { Row }
 import ../rules/pieces { Piece, latches, vessels }
 import ../rules/puzzle { Slot }
@@ -61,7 +62,7 @@ pub view Builder() {
   <button
     class="primary onward"
     disabled={bench.built.layers.is_empty()}
-    on.click={game.give(:serve(bench.built))}
+    on.click={keeper.give(:serve(bench.built))}
   >
     "Lower it into the tank"
   </button>

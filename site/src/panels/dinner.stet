@@ -1,11 +1,13 @@
 // The commentary on a dinner, and the verdict at its end.
 import ../art/hardware { Badge, CrabBadge, KeyBadge, SouvenirBadge }
 import ../game
+import ../keeper
 import ../playback
 import ../rules/attempt { Beat, dead_ends }
 import ../rules/scene { Scene, Step, Thing }
 import ../rules/souvenirs { carry }
 import ../rules/voyage { Day }
+import ../scrolling
 import ../words
 import ./forecast { Tally }
 import ./prawn { PrawnPicker }
@@ -14,12 +16,6 @@ import ./trials { Reward }
 pub view Dinner(day: Day) {
   // A dinner ends by itself, so its verdict takes the focus only if the commentary had it.
   var has_focus = true
-
-  task show_verdict {
-    run while playback.beat is none and @has_focus
-
-    game.fill_short_screen()
-  }
 
   if playback.beat is some(beat) {
     so_far = day.dinner.beats[..playback.position + 1]
@@ -47,6 +43,8 @@ pub view Dinner(day: Day) {
       <Steps beats={so_far}/>
     </div>
   } else {
+    if @has_focus { <scrolling.AtVerdict/> }
+
     // A key that comes late lands here, where it neither gives an order nor scrolls the page.
     <h2 tabindex="-1" autofocus={@has_focus} on.keydown.space={event.prevent_default()}>
       "Inkling is {day.mood.name}"
@@ -62,7 +60,7 @@ pub view Dinner(day: Day) {
     // The choice is pinned with the button, so that the lights can't go out with it out of sight.
     <div class="pinned">
       if game.now.prawns > 0 { <PrawnPicker/> }
-      <button class="primary onward" on.click={game.give(:lights_out)}>
+      <button class="primary onward" on.click={keeper.give(:lights_out)}>
         "Turn out the lights"
       </button>
     </div>

@@ -4,6 +4,7 @@ import ../art/cutaway { Cutaway }
 import ../art/fixtures
 import ../art/hardware { Badge, PrawnBadge }
 import ../game
+import ../keeper
 import ../playback
 import ../rules/night { Visit }
 import ../rules/ship { Place }
@@ -65,7 +66,7 @@ pub view Morning(visits: [Visit], prawn: Place?) {
     <p class="muted" tabindex="-1" autofocus on.keydown.space={event.prevent_default()}>
       "The trail ends here."
     </p>
-    <button class="primary onward pinned" on.click={game.give(:next_day)}>
+    <button class="primary onward pinned" on.click={keeper.give(:next_day)}>
       if game.now.ending() is none {
         "Start day {game.now.day_number() + 1}"
       } else {

@@ -2,6 +2,7 @@
 import widgets/menus
 import ../art/hardware { PrawnBadge }
 import ../game
+import ../keeper
 import ../rules/ship { diversions, gates }
 import ../words { capitalized, room_name }
 import ./route { Needs }
@@ -18,11 +19,11 @@ pub view PrawnPicker() {
       <strong aria-hidden="true">"Hide a prawn"</strong>
       <menus.Select aria-label="Hide a prawn" popup_class="hiding-places dark">
         view label() { {capitalized(@chosen?.label else "not tonight")} }
-        <menus.Option selected={@chosen is none} on.click={game.give(:hide_prawn(none))}>
+        <menus.Option selected={@chosen is none} on.click={keeper.give(:hide_prawn(none))}>
           "Not tonight"
         </menus.Option>
         for place in @places {
-          <menus.Option selected={@chosen == place} on.click={game.give(:hide_prawn(place))}>
+          <menus.Option selected={@chosen == place} on.click={keeper.give(:hide_prawn(place))}>
             <span class="place">
               <b>{capitalized(place.label)}</b>
               <small>

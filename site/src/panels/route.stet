@@ -3,6 +3,7 @@ import icons { Icon }
 import widgets/menus
 import ../art/hardware { Badge }
 import ../game
+import ../keeper
 import ../rules/pieces { latches }
 import ../rules/ship { Place, gates }
 import ../words { capitalized }
@@ -63,7 +64,7 @@ view SpareMenu(gate: Place) {
     // A menu opens with the focus on its first item, and a spare is final.
     <menus.MenuItem on.click={}>"Not now"</menus.MenuItem>
     for latch in latches {
-      <menus.MenuItem aria-label="Fit a {latch.label}" on.click={game.give(:fit(gate, latch))}>
+      <menus.MenuItem aria-label="Fit a {latch.label}" on.click={keeper.give(:fit(gate, latch))}>
         <Badge piece={latch}/>
         "Fit a {latch.label}"
         if game.mind.knows(latch.move) { <span class="badge warning">"it knows this one"</span> }
