@@ -1,7 +1,6 @@
 // A game about building food puzzles for an octopus that remembers how it opened them.
 import widgets/dialog
 import widgets/tooltips
-import ./game
 import ./keeper
 import ./panels/builder { Builder }
 import ./panels/dinner { Dinner }
@@ -14,6 +13,7 @@ import ./panels/stage { Stage }
 import ./panels/trials { Trials }
 import ./playback
 import ./scrolling { LineUpMark }
+import ./seen
 
 view Page() {
   <div class="page dark">
@@ -21,7 +21,7 @@ view Page() {
     <main>
       <div class="stage-area"><LineUpMark/><Stage/></div>
       <section class="panel light" tabindex="-1">
-        match (game.now.phase, playback.today) {
+        match (seen.phase, playback.today) {
           (:dinner, some(day)) => <Dinner day={day}/>
           (:morning, some(day)) => <Morning visits={day.visits} prawn={day.prawn}/>
           (:over(ending), _) => <Farewell ending={ending} on.restart={keeper.start_over()}/>

@@ -1,8 +1,8 @@
-// The voyage that's being played. Only its seed and its orders are saved, and the rest is replayed.
+// Saves the voyage, and keeps every tab in step with it. Only its seed and its orders are saved,
+// and the rest is replayed. Panels read it through seen.stet, and change it through keeper.stet.
 import json { Json }
 import storage
 import ./playback
-import ./rules/night { finds }
 import ./rules/voyage { Order, Voyage }
 
 data Save { seed: Int, orders: List<Order> = [] }
@@ -21,31 +21,9 @@ task save_first_ship {
 }
 
 pub live now = Voyage(@save.value.seed, orders: @save.value.orders)
-pub live souvenirs = @now.souvenirs()
 
-// The voyage as far as the keeper has seen it, so that no gauge gives away how a story ends.
-pub live told = if playback.is_telling { before_story() } else { @now }
-
-pub live found = if playback.is_telling {
-  @told.found() + finds(playback.inspected)
-} else {
-  @now.found()
-}
-
-pub live mind =
-  playback.beat?.mind else playback.inspected.last()?.attempt.beats.last()?.mind else @told.mind
-
-// A prawn is spent as the lights go out, so a morning doesn't wait for the end of its trail.
-pub live prawns = if @now.phase == :dinner { @told.prawns } else { @now.prawns }
-
-// Choosing where to hide a prawn starts no story, so the dinner before it is still the one to tell.
-fn story_of(saved: Save) -> Save {
-  var orders = copy saved.orders
-  while orders.last() is some(:hide_prawn(_)) { _ = orders.pop() }
-  Save { ..saved, orders }
-}
-
-fn before_story() -> Voyage {
+// The voyage as it stood before the order that started the latest story.
+pub fn before_story() -> Voyage {
   saved = story_of(@save.value)
   Voyage(saved.seed, orders: saved.orders[..saved.orders.size - 1])
 }
@@ -80,4 +58,11 @@ fn keep_up() {
   if latest == @story { return }
   @story = latest
   playback.rewind()
+}
+
+// Choosing where to hide a prawn starts no story, so the dinner before it is still the one to tell.
+fn story_of(saved: Save) -> Save {
+  var orders = copy saved.orders
+  while orders.last() is some(:hide_prawn(_)) { _ = orders.pop() }
+  Save { ..saved, orders }
 }

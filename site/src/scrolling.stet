@@ -1,5 +1,5 @@
-// All the scrolling that the page does by itself. It does so on three occasions: after an order that
-// moves the day along, as a story starts, and at a verdict.
+// All the scrolling that the page does by itself. It does so on three occasions: after an order
+// that moves the day along, as a story starts, and at a verdict.
 import ./playback
 
 // On a small screen, the button that gave the order may have been a long way below the picture.

@@ -4,19 +4,19 @@ import extra/sortable { Sortable }
 import widgets/menus
 import ../art/hardware { Badge, SouvenirBadge }
 import ../bench
-import ../game
 import ../keeper
 import ../rules/draft { Row }
 import ../rules/pieces { Piece, latches, vessels }
 import ../rules/puzzle { Slot }
+import ../seen
 import ../words { boast, capitalized }
 import ./forecast { Forecast }
 
 pub view Builder() {
-  if not game.souvenirs.is_empty() {
+  if not seen.souvenirs.is_empty() {
     <p class="boast">
-      for souvenir in game.souvenirs { <SouvenirBadge souvenir={souvenir}/> }
-      {boast(game.souvenirs)}
+      for souvenir in seen.souvenirs { <SouvenirBadge souvenir={souvenir}/> }
+      {boast(seen.souvenirs)}
     </p>
   }
   <h2>"Build today’s dinner"</h2>
@@ -120,7 +120,7 @@ view LatchPicker(row: Row, slot: Slot, number: Int) {
       >
         <Badge piece={latch}/>
         <span class="choice">{capitalized(latch.label)} <small>{hint(latch)}</small></span>
-        if not game.now.mind.knows(latch.move) { <span class="badge primary">"new"</span> }
+        if not seen.mind.knows(latch.move) { <span class="badge primary">"new"</span> }
       </menus.Option>
     }
     <menus.Option selected={@fitted is none} on.click={bench.set_latch(row.id, slot, none)}>

@@ -1,6 +1,5 @@
 // The commentary on a dinner, and the verdict at its end.
 import ../art/hardware { Badge, CrabBadge, KeyBadge, SouvenirBadge }
-import ../game
 import ../keeper
 import ../playback
 import ../rules/attempt { Beat, dead_ends }
@@ -8,6 +7,7 @@ import ../rules/scene { Scene, Step, Thing }
 import ../rules/souvenirs { carry }
 import ../rules/voyage { Day }
 import ../scrolling
+import ../seen
 import ../words
 import ./forecast { Tally }
 import ./prawn { PrawnPicker }
@@ -38,7 +38,7 @@ pub view Dinner(day: Day) {
       </div>
       <Arms scene={beat.scene} step={beat.step}/>
       <p class="patience">
-        "Wrong guesses: {dead_ends(so_far)} of the {game.told.patience()} that it will put up with"
+        "Wrong guesses: {dead_ends(so_far)} of the {seen.voyage.patience()} that it will put up with"
       </p>
       <Steps beats={so_far}/>
     </div>
@@ -59,7 +59,7 @@ pub view Dinner(day: Day) {
 
     // The choice is pinned with the button, so that the lights can't go out with it out of sight.
     <div class="pinned">
-      if game.now.prawns > 0 { <PrawnPicker/> }
+      if seen.prawns > 0 { <PrawnPicker/> }
       <button class="primary onward" on.click={keeper.give(:lights_out)}>
         "Turn out the lights"
       </button>
@@ -68,7 +68,7 @@ pub view Dinner(day: Day) {
 }
 
 view Arms(scene: Scene, step: Step) {
-  live carried = carry(game.souvenirs, scene, step)
+  live carried = carry(seen.souvenirs, scene, step)
   live put_down = @carried.filter(it => it.arm is none).map(it => "the {it.souvenir.label}")
 
   <ol class="arms" aria-label="What each arm holds">

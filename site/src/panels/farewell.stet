@@ -1,12 +1,12 @@
 // How the voyage ended.
 import icons { Icon }
 import ../best
-import ../game
 import ../rules/novelty { Mood }
 import ../rules/pieces { Move }
 import ../rules/ship { diversions }
 import ../rules/trials { Trial }
 import ../rules/voyage { Ending, most_stars }
+import ../seen
 
 table headline(ending: Ending) -> Str {
   :in_port  => "Land ho!"
@@ -24,18 +24,18 @@ table epilogue(ending: Ending, spirits: Int) -> Str {
 
 pub view Farewell(ending: Ending, on.restart) {
   <h2>{headline(ending)}</h2>
-  <p role="status">{epilogue(ending, game.now.spirits)}</p>
+  <p role="status">{epilogue(ending, seen.voyage.spirits)}</p>
   <Score/>
   <dl class="summary">
-    <div><dt>"Days aboard"</dt><dd>"{game.now.days.size}"</dd></div>
-    <div><dt>"Moves learned"</dt><dd>"{game.mind.known.size} of {Move.all.size}"</dd></div>
+    <div><dt>"Days aboard"</dt><dd>"{seen.voyage.days.size}"</dd></div>
+    <div><dt>"Moves learned"</dt><dd>"{seen.mind.known.size} of {Move.all.size}"</dd></div>
     <div>
       <dt>"Mischief done"</dt>
-      <dd>"{diversions.count(place => game.found.has(place))} of {diversions.size}"</dd>
+      <dd>"{diversions.count(place => seen.found.has(place))} of {diversions.size}"</dd>
     </div>
     for mood in Mood.all {
       <div>
-        <dt>"Days {mood.name}"</dt><dd>"{game.now.days.count(day => day.mood == mood)}"</dd>
+        <dt>"Days {mood.name}"</dt><dd>"{seen.voyage.days.count(day => day.mood == mood)}"</dd>
       </div>
     }
   </dl>
@@ -45,7 +45,7 @@ pub view Farewell(ending: Ending, on.restart) {
 }
 
 view Score() {
-  live stars = game.now.stars()
+  live stars = seen.voyage.stars()
 
   <div class="score">
     <div class="stars" aria-hidden="true">
@@ -56,7 +56,7 @@ view Score() {
     <strong>
       if @stars == 0 { "No stars" } else { {@stars.with_noun("star", "stars")} }
     </strong>
-    <p>"{game.now.trials_passed()} of {Trial.all.size} trials passed"</p>
+    <p>"{seen.voyage.trials_passed()} of {Trial.all.size} trials passed"</p>
     <p>"Best in this browser: {best.stars.with_noun("star", "stars")}"</p>
   </div>
 }

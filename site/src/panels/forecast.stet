@@ -1,16 +1,16 @@
 // What a puzzle would be worth, and what it might cost.
-import ../game
 import ../rules/novelty { Novelty, Pairing, amused_from, delighted_from, points_for_move }
 import ../rules/pieces { Move }
 import ../rules/puzzle { Puzzle }
 import ../rules/ship { gates }
 import ../rules/voyage { Warning }
+import ../seen
 import ../words { capitalized, listed, pairing_name }
 import ./trials { Reward }
 
 pub view Forecast(puzzle: Puzzle) {
-  live fresh = game.now.novelty(puzzle)
-  live warnings = game.now.warnings(puzzle)
+  live fresh = seen.voyage.novelty(puzzle)
+  live warnings = seen.voyage.warnings(puzzle)
 
   <div class="forecast" aria-live="polite">
     if puzzle.flaw() is none {
@@ -20,7 +20,7 @@ pub view Forecast(puzzle: Puzzle) {
         title="If it gets in: {@fresh.mood(true).name}"
       />
     }
-    <Reward lead="If it gets in, it passes" trials={game.now.would_pass(puzzle)}/>
+    <Reward lead="If it gets in, it passes" trials={seen.voyage.would_pass(puzzle)}/>
     <Risks moves={@fresh.moves}/>
     if @fresh.points() < amused_from { <Ideas counted={@fresh.pairings}/> }
     for index, warning in @warnings key index {
@@ -30,7 +30,7 @@ pub view Forecast(puzzle: Puzzle) {
 }
 
 fn wording(warning: Warning, puzzle: Puzzle) -> Text {
-  limit = "It gives up after {game.now.patience()} wrong guesses."
+  limit = "It gives up after {seen.voyage.patience()} wrong guesses."
   match warning {
     :flaw(:key_locked_in) => "The key is behind a padlock. Inkling can’t solve this, and will sulk."
     :flaw(:too_few_arms) =>
@@ -42,7 +42,7 @@ fn wording(warning: Warning, puzzle: Puzzle) -> Text {
 
 view Ideas(counted: List<Pairing>) {
   live ideas =
-    game.now.memory.safe_pairings(game.now.mind.known).filter(idea => not counted.has(idea))
+    seen.voyage.memory.safe_pairings(seen.mind.known).filter(idea => not counted.has(idea))
 
   if not @ideas.is_empty() {
     <p class="caution idea">
@@ -52,8 +52,9 @@ view Ideas(counted: List<Pairing>) {
 }
 
 view Risks(moves: List<Move>) {
-  live at_risk =
-    gates.filter(gate => game.now.ship.fastening(gate).pieces().any(piece => moves.has(piece.move)))
+  live at_risk = gates.filter(
+    gate => seen.voyage.ship.fastening(gate).pieces().any(piece => moves.has(piece.move))
+  )
 
   if not @at_risk.is_empty() {
     <p class="caution risk">

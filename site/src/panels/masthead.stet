@@ -1,8 +1,8 @@
 // The title, and how the voyage is going.
 import icons { Icon }
 import widgets/dialog
-import ../game
 import ../rules/voyage { days_to_port }
+import ../seen
 import ./help { Help }
 
 pub view Masthead(on.restart) {
@@ -22,21 +22,21 @@ pub view Masthead(on.restart) {
   <header>
     <h1>"Keeping the Octopus Busy"</h1>
     <div class="gauge">
-      <span class="day">"Day {game.now.day_number()} of {days_to_port}"</span>
+      <span class="day">"Day {seen.voyage.day_number()} of {days_to_port}"</span>
       <div class="course" aria-hidden="true">
         for day in 0..days_to_port {
           <span
-            class="leg mood-{game.told.days.get(day)?.mood.name else "unknown"}"
-            class.today={day + 1 == game.now.day_number()}
+            class="leg mood-{seen.voyage.days.get(day)?.mood.name else "unknown"}"
+            class.today={day + 1 == seen.voyage.day_number()}
           ></span>
         }
         <Icon name={icons.anchor}/>
       </div>
     </div>
     <div class="gauge">
-      <span class="spirits">"Spirits {game.told.spirits}"</span>
+      <span class="spirits">"Spirits {seen.voyage.spirits}"</span>
       <div class="course" aria-hidden="true">
-        <div class="level"><div style.width="{game.told.spirits}%"></div></div>
+        <div class="level"><div style.width="{seen.voyage.spirits}%"></div></div>
       </div>
     </div>
     <div class="row">

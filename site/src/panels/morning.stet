@@ -3,11 +3,11 @@
 import ../art/cutaway { Cutaway }
 import ../art/fixtures
 import ../art/hardware { Badge, PrawnBadge }
-import ../game
 import ../keeper
 import ../playback
 import ../rules/night { Visit }
 import ../rules/ship { Place }
+import ../seen
 import ../stories
 import ../words { capitalized }
 
@@ -15,9 +15,9 @@ pub view WetMarks(visits: [Visit], prawn: Place?) {
   live in_sight = visits[..min(playback.position + 1, visits.size)].map(visit => visit.place)
 
   <Cutaway
-    ship={game.now.ship}
-    found={game.found}
-    inkling={if game.now.ending() == :escaped { :missing } else { :in_tank }}
+    ship={seen.voyage.ship}
+    found={seen.found}
+    inkling={if seen.is_tank_empty { :missing } else { :in_tank }}
     open={playback.inspected.filter(visit => visit.attempt.is_solved).map(visit => visit.place)}
     trails={@in_sight}
     prawn={prawn}
@@ -67,8 +67,8 @@ pub view Morning(visits: [Visit], prawn: Place?) {
       "The trail ends here."
     </p>
     <button class="primary onward pinned" on.click={keeper.give(:next_day)}>
-      if game.now.ending() is none {
-        "Start day {game.now.day_number() + 1}"
+      if seen.voyage.ending() is none {
+        "Start day {seen.voyage.day_number() + 1}"
       } else {
         "See how it ends"
       }

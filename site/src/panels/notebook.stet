@@ -3,12 +3,12 @@ import fields { Fields }
 import extra/data_table
 import widgets/tabs
 import ../art/hardware { Badge, CrabBadge }
-import ../game
 import ../rules/night { Visit }
 import ../rules/novelty { Pairing, all_partners }
 import ../rules/pieces { Piece, vessels }
 import ../rules/ship { diversions, gates }
 import ../rules/trials { Trial }
+import ../seen
 import ../stories { prawn_news }
 import ../words { capitalized, pairing_name, puzzle_name, trial_names }
 import ./route { Needs }
@@ -45,7 +45,7 @@ view Repertoire() {
   </p>
   <ul class="repertoire">
     for piece in Piece.all {
-      <li class="tile move" class.done={game.mind.knows(piece.move)}>
+      <li class="tile move" class.done={seen.mind.knows(piece.move)}>
         <Badge piece={piece}/>
         <h3>"{capitalized(piece.move.name)} · {piece.label}"</h3>
         <small>{progress(piece)}</small>
@@ -55,8 +55,8 @@ view Repertoire() {
 }
 
 fn progress(piece: Piece) -> Text {
-  if game.mind.knows(piece.move) { return "Learned" }
-  count = game.mind.dead_ends(piece)
+  if seen.mind.knows(piece.move) { return "Learned" }
+  count = seen.mind.dead_ends(piece)
   if count == 0 {
     "Never tried"
   } else {
@@ -83,7 +83,7 @@ view Pairings() {
 }
 
 view Stamp(pairing: Pairing) {
-  live is_seen = game.told.memory.seen.has(pairing)
+  live is_seen = seen.voyage.memory.seen.has(pairing)
   live label = "{capitalized(pairing_name(pairing))}: {if @is_seen { "seen" } else { "fresh" }}"
 
   <span class="stamp" class.seen={@is_seen} role="img" aria-label={@label} data-tip={@label}>
@@ -101,11 +101,11 @@ view Mischief() {
   </p>
   <ul class="mischief">
     for place in diversions {
-      <li class="tile" class.done={game.found.has(place)}>
+      <li class="tile" class.done={seen.found.has(place)}>
         <h3>{capitalized(place.label)}</h3>
         <Needs place={place}/>
         <small>
-          if game.found.has(place) { "Raided" } else { "Beyond the {gates[place.room - 1].label}" }
+          if seen.found.has(place) { "Raided" } else { "Beyond the {gates[place.room - 1].label}" }
         </small>
       </li>
     }
@@ -116,8 +116,8 @@ data Entry { day: Int, dinner: Text, mood: Text, trials: Text, night: Text, praw
 Entry is Fields
 
 view Logbook() {
-  live entries = List.filled_by(game.told.days.size, index => {
-    day = game.told.days[index]
+  live entries = List.filled_by(seen.voyage.days.size, index => {
+    day = seen.voyage.days[index]
     Entry {
       day: index + 1,
       dinner: capitalized(puzzle_name(day.dinner.puzzle)),
@@ -147,14 +147,14 @@ view Logbook() {
 
 fn trial_news(passed: [Trial], day_number: Int) -> Text {
   missed =
-    Trial.all.filter(trial => trial.due == day_number and game.told.standing(trial) == :missed)
+    Trial.all.filter(trial => trial.due == day_number and seen.voyage.standing(trial) == :missed)
   var sentences = List<Text>()
   if not passed.is_empty() {
-    sentences.push("Passed {trial_names(passed, game.now.ship)}.")
+    sentences.push("Passed {trial_names(passed, seen.voyage.ship)}.")
   }
 
   if not missed.is_empty() {
-    sentences.push("Missed {trial_names(missed, game.now.ship)}.")
+    sentences.push("Missed {trial_names(missed, seen.voyage.ship)}.")
   }
 
   sentences.join(" ")

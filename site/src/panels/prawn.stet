@@ -1,15 +1,15 @@
 // Choosing where to hide a prawn tonight.
 import widgets/menus
 import ../art/hardware { PrawnBadge }
-import ../game
 import ../keeper
 import ../rules/ship { diversions, gates }
+import ../seen
 import ../words { capitalized, room_name }
 import ./route { Needs }
 
 pub view PrawnPicker() {
-  live places = diversions.filter(place => game.now.can_hide_prawn(place))
-  live chosen = game.now.hiding_place
+  live places = diversions.filter(place => seen.voyage.can_hide_prawn(place))
+  live chosen = seen.voyage.hiding_place
 
   <div class="prawn-picker">
     <PrawnBadge/>

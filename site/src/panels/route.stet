@@ -2,14 +2,14 @@
 import icons { Icon }
 import widgets/menus
 import ../art/hardware { Badge }
-import ../game
 import ../keeper
 import ../rules/pieces { latches }
 import ../rules/ship { Place, gates }
+import ../seen
 import ../words { capitalized }
 
 pub view Route() {
-  live missing = game.now.ship.moves_to_the_sea().count(move => not game.mind.knows(move))
+  live missing = seen.voyage.ship.moves_to_the_sea().count(move => not seen.mind.knows(move))
 
   <section class="route">
     <header>
@@ -21,14 +21,14 @@ pub view Route() {
           "Inkling is {@missing.with_noun("move", "moves")} short"
         }
       </p>
-      <p class="spares">{game.now.spares.with_noun("spare latch", "spare latches")}</p>
+      <p class="spares">{seen.voyage.spares.with_noun("spare latch", "spare latches")}</p>
     </header>
     <ol>
       for gate in gates {
         <li class="tile">
           <header>
             <h3>{capitalized(gate.label)}</h3>
-            if game.now.can_fit(gate) { <SpareMenu gate={gate}/> }
+            if seen.can_fit(gate) { <SpareMenu gate={gate}/> }
           </header>
           <Needs place={gate}/>
         </li>
@@ -40,8 +40,8 @@ pub view Route() {
 // The moves that open a place, with a mark on those that the octopus knows.
 pub view Needs(place: Place) {
   <div class="needs">
-    for index, piece in game.now.ship.fastening(place).pieces() key index {
-      is_known = game.mind.knows(piece.move)
+    for index, piece in seen.voyage.ship.fastening(place).pieces() key index {
+      is_known = seen.mind.knows(piece.move)
       <span
         class="need"
         class.known={is_known}
@@ -67,7 +67,7 @@ view SpareMenu(gate: Place) {
       <menus.MenuItem aria-label="Fit a {latch.label}" on.click={keeper.give(:fit(gate, latch))}>
         <Badge piece={latch}/>
         "Fit a {latch.label}"
-        if game.mind.knows(latch.move) { <span class="badge warning">"it knows this one"</span> }
+        if seen.mind.knows(latch.move) { <span class="badge warning">"it knows this one"</span> }
       </menus.MenuItem>
     }
   </menus.Menu>

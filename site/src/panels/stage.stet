@@ -3,9 +3,9 @@ import ../art/cutaway { Cutaway }
 import ../art/pose { Activity }
 import ../art/tank { Tank }
 import ../bench
-import ../game
 import ../playback
 import ../rules/scene { Scene }
+import ../seen
 import ../words
 import ./dinner { Thought }
 import ./help { Welcome }
@@ -13,12 +13,12 @@ import ./morning { WetMarks }
 
 pub view Stage() {
   <div class="stage" id="stage">
-    if game.now.phase == :morning and playback.today is some(day) {
+    if seen.phase == :morning and playback.today is some(day) {
       <WetMarks visits={day.visits} prawn={day.prawn}/>
-    } else if game.now.phase is :over(ending) {
+    } else if seen.phase is :over(ending) {
       <Cutaway
-        ship={game.now.ship}
-        found={game.found}
+        ship={seen.voyage.ship}
+        found={seen.found}
         inkling={if ending == :in_port { :in_port } else { :at_sea }}
       />
     } else {
@@ -34,16 +34,16 @@ view Daytime() {
   <Tank
     scene={@shown.0}
     activity={@shown.1}
-    souvenirs={game.souvenirs}
+    souvenirs={seen.souvenirs}
     label="Inkling’s tank, with {words.puzzle_name(@shown.0.puzzle)}"
   />
   if playback.beat is some(beat) { <Thought beat={beat}/> }
-  if game.now.days.is_empty() { <Welcome/> }
+  if playback.today is none { <Welcome/> }
 }
 
 fn in_the_tank() -> (Scene, Activity) {
   if playback.beat is some(beat) { return (beat.scene, :working(beat.step)) }
-  if game.now.phase == :dinner and playback.today is some(day) {
+  if seen.phase == :dinner and playback.today is some(day) {
     return (day.dinner.beats.last()?.scene else Scene(day.dinner.puzzle), :feeling(day.mood))
   }
 
