@@ -10,6 +10,7 @@ import ../scrolling
 import ../seen
 import ../words
 import ./forecast { Tally }
+import ./last_words { LastWords }
 import ./prawn { PrawnPicker }
 import ./trials { Reward }
 
@@ -44,11 +45,7 @@ pub view Dinner(day: Day) {
     </div>
   } else {
     if @has_focus { <scrolling.AtVerdict/> }
-
-    // A key that comes late lands here, where it neither gives an order nor scrolls the page.
-    <h2 tabindex="-1" autofocus={@has_focus} on.keydown.space={event.prevent_default()}>
-      "Inkling is {day.mood.name}"
-    </h2>
+    <LastWords text="Inkling is {day.mood.name}" is_heading takes_focus={@has_focus}/>
     <p role="status">{words.verdict(day)}</p>
     <Reward lead="It passed" trials={day.passed}/>
     if day.dinner.is_solved {

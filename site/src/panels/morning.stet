@@ -10,6 +10,7 @@ import ../rules/ship { Place }
 import ../seen
 import ../stories
 import ../words { capitalized }
+import ./last_words { LastWords }
 
 pub view WetMarks(visits: [Visit], prawn: Place?) {
   live in_sight = visits[..min(playback.position + 1, visits.size)].map(visit => visit.place)
@@ -62,10 +63,7 @@ pub view Morning(visits: [Visit], prawn: Place?) {
   if playback.is_telling {
     <button class="follow" autofocus on.click={playback.advance()}>"Follow the marks"</button>
   } else {
-    // One key too many lands here, where it neither gives an order nor scrolls the page.
-    <p class="muted" tabindex="-1" autofocus on.keydown.space={event.prevent_default()}>
-      "The trail ends here."
-    </p>
+    <LastWords text="The trail ends here."/>
     <button class="primary onward pinned" on.click={keeper.give(:next_day)}>
       if seen.voyage.ending() is none {
         "Start day {seen.voyage.day_number() + 1}"
