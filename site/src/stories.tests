@@ -1,7 +1,7 @@
 import random
 import ./rules/pieces { latches }
 import ./rules/samples { gentle_puzzle }
-import ./rules/ship { Ship, diversions }
+import ./rules/ship { Ship, mischief_places }
 import ./rules/voyage { Voyage }
 
 test "on any voyage, the clues tell the truth about the marks and the spare latches" (
@@ -19,7 +19,7 @@ test "on any voyage, the clues tell the truth about the marks and the spare latc
     dinner = gentle_puzzle(voyage.mind.known, edit rng)
     expect voyage.obey(:serve(dinner))
     if has_prawns {
-      _ = voyage.obey(:hide_prawn(diversions[rng.below(diversions.size)]))
+      _ = voyage.obey(:hide_prawn(mischief_places[rng.below(mischief_places.size)]))
     }
 
     expect voyage.obey(:lights_out) and voyage.obey(:next_day)

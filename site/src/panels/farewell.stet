@@ -3,7 +3,7 @@ import icons { Icon }
 import ../best
 import ../rules/novelty { Mood }
 import ../rules/pieces { Move }
-import ../rules/ship { diversions }
+import ../rules/ship { mischief_places }
 import ../rules/trials { Trial }
 import ../rules/voyage { Ending, most_stars }
 import ../seen
@@ -31,7 +31,7 @@ pub view Farewell(ending: Ending, on.restart) {
     <div><dt>"Moves learned"</dt><dd>"{seen.mind.known.size} of {Move.all.size}"</dd></div>
     <div>
       <dt>"Mischief done"</dt>
-      <dd>"{diversions.count(place => seen.found.has(place))} of {diversions.size}"</dd>
+      <dd>"{mischief_places.count(place => seen.found.has(place))} of {mischief_places.size}"</dd>
     </div>
     for mood in Mood.all {
       <div>

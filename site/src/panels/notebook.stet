@@ -6,7 +6,7 @@ import ../art/hardware { Badge, CrabBadge }
 import ../rules/night { Visit }
 import ../rules/novelty { Pairing, all_partners }
 import ../rules/pieces { Piece, vessels }
-import ../rules/ship { diversions, gates }
+import ../rules/ship { mischief_places, way_in }
 import ../rules/trials { Trial }
 import ../seen
 import ../stories { prawn_news }
@@ -100,12 +100,12 @@ view Mischief() {
     "These are harmless, more or less. Teach Inkling to open one, and it may spend a night on that instead of on the way to the sea."
   </p>
   <ul class="mischief">
-    for place in diversions {
+    for place in mischief_places {
       <li class="tile" class.done={seen.found.has(place)}>
         <h3>{capitalized(place.label)}</h3>
         <Needs place={place}/>
         <small>
-          if seen.found.has(place) { "Raided" } else { "Beyond the {gates[place.room - 1].label}" }
+          if seen.found.has(place) { "Raided" } else { "Beyond the {way_in(place).label}" }
         </small>
       </li>
     }

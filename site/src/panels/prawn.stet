@@ -2,13 +2,13 @@
 import widgets/menus
 import ../art/hardware { PrawnBadge }
 import ../keeper
-import ../rules/ship { diversions, gates }
+import ../rules/ship { mischief_places, way_in }
 import ../seen
 import ../words { capitalized, room_name }
 import ./route { Needs }
 
 pub view PrawnPicker() {
-  live places = diversions.filter(place => seen.voyage.can_hide_prawn(place))
+  live places = mischief_places.filter(place => seen.voyage.can_hide_prawn(place))
   live chosen = seen.voyage.hiding_place
 
   <div class="prawn-picker">
@@ -26,9 +26,7 @@ pub view PrawnPicker() {
           <menus.Option selected={@chosen == place} on.click={keeper.give(:hide_prawn(place))}>
             <span class="place">
               <b>{capitalized(place.label)}</b>
-              <small>
-                "{capitalized(room_name(place))}, beyond the {gates[place.room - 1].label}"
-              </small>
+              <small>"{capitalized(room_name(place))}, beyond the {way_in(place).label}"</small>
             </span>
             <Needs place={place}/>
           </menus.Option>

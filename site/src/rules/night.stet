@@ -4,7 +4,7 @@ import ./mind { Mind, knows_all }
 import ./pieces { Move }
 import ./planner
 import ./scene { Scene }
-import ./ship { Diversion, Place, Ship, gates }
+import ./ship { MischiefPlace, Place, Ship, gates }
 
 // A dead end uses up one unit of energy, and a place that's opened for the first time uses this
 // many.
@@ -68,7 +68,7 @@ pub fn roam(
   edit mind: Mind,
   found: [Place],
   restlessness: Int,
-  prawn: Diversion? = none,
+  prawn: MischiefPlace? = none,
 ) -> List<Visit> {
   // It touches nothing in a room until it has opened the way there, that same night.
   claim every index, visit in result { leads_into(result[..index], visit.place.room) }
@@ -191,7 +191,7 @@ fn Visit.cost(self) -> Int {
   dead_ends(@attempt.beats) + (if @is_breakthrough() { cost_of_a_find } else { 0 })
 }
 
-// It makes for the sea if it has a plan for the next gate. Failing that, any new diversion that it
+// It makes for the sea if it has a plan for the next gate. Failing that, any new mischief that it
 // has a plan for will do. With no plan for either, it goes to experiment on that gate.
 fn choose_goal(ship: Ship, mind: Mind, opened: [Place]) -> Place {
   // It goes back to an old place only on the way to the sea.

@@ -1,6 +1,6 @@
 import random
 import ./pieces { latches }
-import ./ship { diversions }
+import ./ship { mischief_places }
 
 fn route(visits: [Visit]) -> List<(Place, Bool)> {
   visits.map(visit => (visit.place, visit.attempt.is_solved))
@@ -12,14 +12,14 @@ test "one find satisfies an amused octopus, and a bored one wants two" {
   expect route(roam(Ship.unlatched(), edit mind, [], 6)) == [(:tank_lid, true), (:ink_bottle, true)]
 }
 
-test "it prefers the next gate to a diversion" {
+test "it prefers the next gate to mischief" {
   var mind = Mind(1, known: [:pull, :slide, :squeeze])
   visits = roam(Ship.unlatched(), edit mind, [:tank_lid], 2)
   expect route(visits) == [(:tank_lid, true), (:air_vent, true)]
   expect visits.map(visit => visit.is_first_time) == [false, true]
 }
 
-test "with no diversion in reach, it experiments on the next gate until it's tired" {
+test "with no mischief in reach, it experiments on the next gate until it's tired" {
   var mind = Mind(1, known: [:pull, :slide])
   visits = roam(Ship.unlatched(), edit mind, [:tank_lid, :ink_bottle, :radio], 2)
   expect route(visits) == [(:tank_lid, true), (:air_vent, false)]
@@ -45,13 +45,14 @@ test "a night starts on the next gate, or else on mischief, or else on a guess" 
   for _ in 0..rng.below(3) { _ = ship.fit(gates[rng.below(4)], latches[rng.below(4)]) }
   known = rng.sample(Move.all, rng.between(1, 8))
   reach = rng.below(4)
-  found = gates[..reach] + diversions.filter(place => place.room <= reach and rng.chance(0.5))
+  found = gates[..reach] + mischief_places.filter(place => place.room <= reach and rng.chance(0.5))
 
   easy = Place.all.filter(place => ship.puzzle(place).pieces().all(piece => known.has(piece.move)))
   gate =
     gates.first_where(place => not found.has(place) or not easy.has(place)) else panic("at sea")
-  mischief =
-    diversions.filter(place => place.room <= gate.room and easy.has(place) and not found.has(place))
+  mischief = mischief_places.filter(
+    place => place.room <= gate.room and easy.has(place) and not found.has(place)
+  )
 
   var mind = Mind(seed, known: known)
   visits = roam(ship, edit mind, found, each(1, 3, 6))

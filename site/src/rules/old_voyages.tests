@@ -7,7 +7,7 @@ import ./attempt { Attempt }
 import ./pieces { latches }
 import ./samples { gentle_puzzle, random_puzzle }
 import ./puzzle { Puzzle }
-import ./ship { diversions, gates }
+import ./ship { gates, mischief_places }
 import ./trials { Trial }
 import ./voyage { Voyage }
 
@@ -88,7 +88,10 @@ test "a hundred voyages with prawns have the forecasts, dinners, trials and nigh
       ideas = [gentle_puzzle(voyage.mind.known, edit rng), random_puzzle(edit rng)]
       for idea in ideas { record.add(forecast(voyage, idea)) }
       expect voyage.obey(:serve(ideas[if rng.chance(0.1) { 1 } else { 0 }]))
-      if voyage.obey(:hide_prawn(diversions[rng.below(diversions.size)])) { prawns_spent += 1 }
+      if voyage.obey(:hide_prawn(mischief_places[rng.below(mischief_places.size)])) {
+        prawns_spent += 1
+      }
+
       expect voyage.obey(:lights_out)
 
       day = voyage.days[voyage.days.size - 1]

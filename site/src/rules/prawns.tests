@@ -2,7 +2,7 @@ import random
 import ./night { Visit, fate }
 import ./pieces { Move, latches }
 import ./samples { dine, gentle_puzzle, puzzle_named }
-import ./ship { Place, diversions, gates }
+import ./ship { Place, gates, mischief_places }
 import ./voyage { Voyage }
 
 // Day 3's verdict, with one prawn in hand.
@@ -114,7 +114,7 @@ test "on any voyage, a night goes as it would have until Inkling can smell the p
     dinner = ideas.first_where(idea => not voyage.would_pass(idea).is_empty()) else ideas[0]
     expect voyage.obey(:serve(dinner))
 
-    places = diversions.filter(place => voyage.can_hide_prawn(place))
+    places = mischief_places.filter(place => voyage.can_hide_prawn(place))
     for place in places { expect_night_as_told(voyage, place) }
     if not places.is_empty() and rng.chance(0.3) {
       expect voyage.obey(:hide_prawn(places[rng.below(places.size)]))

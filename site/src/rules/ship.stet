@@ -6,7 +6,7 @@ import ./pieces { Latch, Move, Vessel, latches }
 import ./puzzle { Layer, Puzzle }
 
 // `room` is how many gates lie between the tank and the place. A gate leads to the next room, and
-// any other place is just a diversion.
+// any other place is just for mischief.
 pub table Place | label: Str      | room: Int | vessel: Vessel {
   tank_lid      | "tank lid"      | 0         | :box
   air_vent      | "air vent"      | 1         | :tube
@@ -23,14 +23,23 @@ pub table Place | label: Str      | room: Int | vessel: Vessel {
 
 pub Place is Json
 
-pub type Diversion = Place where not it.is_gate()
+pub type MischiefPlace = Place where not it.is_gate()
 
 pub const gates: List<Place> = [:tank_lid, :air_vent, :deck_hatch, :scupper]
-pub const diversions = Place.all.filter(place => not place.is_gate())
+
+pub const mischief_places: List<MischiefPlace> =
+  Place.all.filter_map(place => MischiefPlace.of(place))
 
 pub fn Place.is_gate(self) -> Bool { self is :tank_lid | :air_vent | :deck_hatch | :scupper }
 
 claim every room, gate in gates { gate.is_gate() and gate.room == room }
+
+// The gate that leads into a mischief place's room.
+pub fn way_in(place: MischiefPlace) -> Place {
+  claim result.is_gate() and result.room + 1 == place.room
+
+  gates[place.room - 1]
+}
 
 pub type Ship { fastenings: List<Layer> }
   claim @fastenings.size == Place.all.size

@@ -3,7 +3,7 @@ import ./attempt { tackle }
 import ./mind { Mind }
 import ./pieces { Move, latches }
 import ./samples { dine, gentle_puzzle, puzzle_named }
-import ./ship { diversions, gates }
+import ./ship { gates, mischief_places }
 import ./voyage { Voyage }
 
 // What it has on the day after this evening.
@@ -43,12 +43,12 @@ test "on any voyage, it has just what the night before added to its mischief" (s
 
     expect voyage.souvenirs().map(souvenir => souvenir.place) == raided
     expect voyage.obey(:serve(gentle_puzzle(voyage.mind.known, edit rng)))
-    _ = voyage.obey(:hide_prawn(diversions[rng.below(diversions.size)]))
+    _ = voyage.obey(:hide_prawn(mischief_places[rng.below(mischief_places.size)]))
     expect voyage.souvenirs().map(souvenir => souvenir.place) == raided
 
     earlier = voyage.found().size
     expect voyage.obey(:lights_out) and voyage.souvenirs().is_empty() and voyage.obey(:next_day)
-    raided = voyage.found()[earlier..].filter(place => diversions.has(place))
+    raided = voyage.found()[earlier..].filter(place => mischief_places.has(place))
   }
 
   expect voyage.souvenirs().is_empty()

@@ -9,7 +9,7 @@ import ./night {
 import ./novelty { Memory, Mood, Novelty, Pairing, has_pairing }
 import ./pieces { Latch, Move }
 import ./puzzle { Flaw, Puzzle }
-import ./ship { Diversion, Place, Ship, gates, is_fitted, latches_on_gates }
+import ./ship { MischiefPlace, Place, Ship, gates, is_fitted, latches_on_gates }
 import ./souvenirs { Souvenir, loot, most_souvenirs }
 import ./trials { Standing, Trial }
 
@@ -35,7 +35,7 @@ pub data Day {
   novelty: Novelty,
   mood: Mood,
   passed: List<Trial>,
-  prawn: Diversion? = none,  // Where one was hidden, once the lights are out.
+  prawn: MischiefPlace? = none,  // Where one was hidden, once the lights are out.
   visits: List<Visit> = [],
 }
 
@@ -47,7 +47,7 @@ pub type Voyage {
   pub readonly spares: Size = spare_latches,
   pub readonly prawns: Size = 0,
   // This evening's choice, whose prawn is still in hand.
-  pub readonly hiding_place: Diversion? = none,
+  pub readonly hiding_place: MischiefPlace? = none,
   pub readonly days: List<Day> = [],
   pub readonly phase: Phase = :building,
 }
@@ -145,7 +145,7 @@ pub fn Voyage.new(seed: Int, orders: [Order] = []) -> Voyage {
     // The prover can find these two by itself, but it takes longer.
     invariant latches_on_gates(voyage.ship) + voyage.spares == latches_on_gates(Ship(seed)) + 2
 
-    // Diversions keep the latches that they were dealt.
+    // Mischief places keep the latches that they were dealt.
     invariant every place: Place {
       place.is_gate() or voyage.ship.fastening(place) == Ship(seed).fastening(place)
     }
@@ -274,7 +274,7 @@ pub fn Voyage.obey(edit self, order: Order) -> Bool {
     }
     (:dinner, :hide_prawn(none)) => @hiding_place = none
     (:dinner, :hide_prawn(some(place))) if @can_hide_prawn(place) =>
-      @hiding_place = Diversion(place)
+      @hiding_place = MischiefPlace(place)
     (:dinner, :lights_out) => @pass_night()
     (:morning, :next_day) => @phase = if @ending() is some(ending) {
       :over(ending)
