@@ -23,7 +23,7 @@ view Page() {
       <section class="panel light" tabindex="-1">
         match (seen.phase, playback.today) {
           (:dinner, some(day)) => <Dinner day={day}/>
-          (:morning, some(day)) => <Morning visits={day.visits} prawn={day.prawn}/>
+          (:morning, some(day)) => <Morning visits={day.visits} hiding_place={day.hiding_place}/>
           (:over(ending), _) => <Farewell ending={ending} on.restart={keeper.start_over()}/>
           else => <Builder/>
         }

@@ -62,10 +62,10 @@ pub fn lesson(attempt: Attempt) -> Text? {
 }
 
 // What became of the night's prawn.
-pub fn prawn_news(night: [Visit], prawn: Place) -> Text {
-  match fate(night, prawn) {
-    :eaten => "The prawn in the {prawn.label} was eaten."
-    :tried_for => "The prawn in the {prawn.label} was tried for in vain."
-    :never_reached => "The prawn in the {prawn.label} was never reached."
+pub fn prawn_news(night: [Visit], hiding_place: Place) -> Text {
+  match fate(night, hiding_place) {
+    :eaten => "The prawn in the {hiding_place.label} was eaten."
+    :tried_for => "The prawn in the {hiding_place.label} was tried for in vain."
+    :never_reached => "The prawn in the {hiding_place.label} was never reached."
   }
 }

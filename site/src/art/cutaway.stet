@@ -17,9 +17,9 @@ pub view Cutaway(
   inkling: Whereabouts,
   open: [Place] = [],
   trails: [Place] = [],
-  prawn: Place? = none,
+  hiding_place: Place? = none,
 ) {
-  live prawn_note = prawn.map(place => ", with a prawn hidden in the {place.label}") else ""
+  live prawn_note = hiding_place.map(place => ", with a prawn hidden in the {place.label}") else ""
 
   <svg
     class="cutaway"
@@ -57,7 +57,7 @@ pub view Cutaway(
         is_found={found.has(place)}
       />
     }
-    if prawn is some(place) { <HiddenPrawn place={place} is_eaten={open.has(place)}/> }
+    if hiding_place is some(place) { <HiddenPrawn place={place} is_eaten={open.has(place)}/> }
   </svg>
 }
 

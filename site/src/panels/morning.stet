@@ -12,7 +12,7 @@ import ../stories
 import ../words { capitalized }
 import ./last_words { LastWords }
 
-pub view WetMarks(visits: [Visit], prawn: Place?) {
+pub view WetMarks(visits: [Visit], hiding_place: Place?) {
   live in_sight = visits[..min(playback.position + 1, visits.size)].map(visit => visit.place)
 
   <Cutaway
@@ -21,7 +21,7 @@ pub view WetMarks(visits: [Visit], prawn: Place?) {
     inkling={if seen.is_tank_empty { :missing } else { :in_tank }}
     open={playback.inspected.filter(visit => visit.attempt.is_solved).map(visit => visit.place)}
     trails={@in_sight}
-    prawn={prawn}
+    hiding_place={hiding_place}
   />
   for index, place in @in_sight key index {
     spot = fixtures.position(place)
@@ -42,7 +42,7 @@ pub view WetMarks(visits: [Visit], prawn: Place?) {
   <div class="nightfall" aria-hidden="true">"That night…"</div>
 }
 
-pub view Morning(visits: [Visit], prawn: Place?) {
+pub view Morning(visits: [Visit], hiding_place: Place?) {
   <h2>"The next morning"</h2>
   <p class="muted">"There are wet marks on the glass. Where did Inkling go?"</p>
   <ol class="clues" aria-live="polite">
@@ -50,7 +50,7 @@ pub view Morning(visits: [Visit], prawn: Place?) {
       <Clue number={index + 1} visit={visit} text={stories.clue(visits, index)}/>
     }
   </ol>
-  if prawn is some(place) {
+  if hiding_place is some(place) {
     <p class="prawn-news" role="status">
       <PrawnBadge/>
       if playback.is_telling {

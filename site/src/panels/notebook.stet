@@ -124,7 +124,7 @@ view Logbook() {
       mood: capitalized(day.mood.name),
       trials: trial_news(day.passed, index + 1),
       night: day.visits.filter_map(news).join(" "),
-      prawn: day.prawn.map(place => prawn_news(day.visits, place)) else "",
+      prawn: day.hiding_place.map(place => prawn_news(day.visits, place)) else "",
     }
   })
 

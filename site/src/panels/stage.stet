@@ -14,7 +14,7 @@ import ./morning { WetMarks }
 pub view Stage() {
   <div class="stage" id="stage">
     if seen.phase == :morning and playback.today is some(day) {
-      <WetMarks visits={day.visits} prawn={day.prawn}/>
+      <WetMarks visits={day.visits} hiding_place={day.hiding_place}/>
     } else if seen.phase is :over(ending) {
       <Cutaway
         ship={seen.voyage.ship}

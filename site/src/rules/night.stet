@@ -50,25 +50,25 @@ pub spec fn goes_by_the_gates(visits: [Visit]) -> Bool {
 }
 
 // Whether it went to the prawn's place just when it had got into that room, and went no farther.
-pub spec fn follows_its_nose(visits: [Visit], prawn: Place) -> Bool {
+pub spec fn follows_its_nose(visits: [Visit], hiding_place: Place) -> Bool {
   every index, visit in visits {
-    (visit.place == prawn) == leads_into(visits[..index], prawn.room)
-      and if visit.place == prawn {
+    (visit.place == hiding_place) == leads_into(visits[..index], hiding_place.room)
+      and if visit.place == hiding_place {
         index == visits.size - 1
       } else {
-        visit.place.room < prawn.room
+        visit.place.room < hiding_place.room
       }
   }
 }
 
 // `found` has the places that it opened on earlier nights. The crew shut everything each morning,
-// so every night starts from the tank. `prawn` is where one is hidden tonight.
+// so every night starts from the tank. `hiding_place` is where tonight's prawn is.
 pub fn roam(
   ship: Ship,
   edit mind: Mind,
   found: [Place],
   restlessness: Int,
-  prawn: MischiefPlace? = none,
+  hiding_place: MischiefPlace? = none,
 ) -> List<Visit> {
   // It touches nothing in a room until it has opened the way there, that same night.
   claim every index, visit in result { leads_into(result[..index], visit.place.room) }
@@ -105,13 +105,13 @@ pub fn roam(
   claim goes_by_the_gates(result)
 
   // In the prawn's room, it goes for the prawn unless it's tired out, and for nothing else.
-  claim if prawn is some(lure) { follows_its_nose(result, lure) }
-  claim if prawn is some(lure) and leads_into(result, lure.room) {
-    result.last()?.place == lure or result.sum(visit => visit.cost()) >= restlessness
+  claim if hiding_place is some(spot) { follows_its_nose(result, spot) }
+  claim if hiding_place is some(spot) and leads_into(result, spot.room) {
+    result.last()?.place == spot or result.sum(visit => visit.cost()) >= restlessness
   }
 
   // A keeper who hides a prawn never loses it to the sea that night.
-  claim if prawn is not none { not has_opened(result, :scupper) }
+  claim if hiding_place is not none { not has_opened(result, :scupper) }
 
   claim terminates
 
@@ -136,19 +136,19 @@ pub fn roam(
       and (visits.count(is_raid) - 1) * cost_of_a_find < max(restlessness, 0)
     invariant goes_by_the_gates(visits)
       and every gate in 0..room { has_opened(visits, gates[gate]) }
-    invariant if prawn is some(lure) {
-      room <= lure.room
-        and leads_into(visits, lure.room) == (room == lure.room)
+    invariant if hiding_place is some(spot) {
+      room <= spot.room
+        and leads_into(visits, spot.room) == (room == spot.room)
         and every index, earlier in visits {
-          earlier.place.room < lure.room and not leads_into(visits[..index], lure.room)
+          earlier.place.room < spot.room and not leads_into(visits[..index], spot.room)
         }
     }
 
     decreases (energy, gates.size - room)
 
     // It smells a prawn only from the same room.
-    goal: Place = if prawn is some(lure) and lure.room == room {
-      lure
+    goal: Place = if hiding_place is some(spot) and spot.room == room {
+      spot
     } else {
       choose_goal(ship, mind, opened)
     }
@@ -157,7 +157,7 @@ pub fn roam(
     attempt = tackle(ship.puzzle(place), edit mind, energy)
     visit = Visit { place, attempt, is_first_time: not opened.has(place) }
     visits.push(visit)
-    if not visit.attempt.is_solved or place == prawn { break }
+    if not visit.attempt.is_solved or place == hiding_place { break }
 
     opened.push_unique(place)
     if place == gates[room] { room += 1 }
@@ -174,12 +174,12 @@ pub fn finds(visits: [Visit]) -> List<Place> {
   visits.filter(visit => visit.is_first_time and visit.attempt.is_solved).map(visit => visit.place)
 }
 
-pub fn fate(visits: [Visit], prawn: Place) -> Fate {
-  claim (result == :eaten) == has_opened(visits, prawn)
-  claim (result == :never_reached) == every visit in visits { visit.place != prawn }
+pub fn fate(visits: [Visit], hiding_place: Place) -> Fate {
+  claim (result == :eaten) == has_opened(visits, hiding_place)
+  claim (result == :never_reached) == every visit in visits { visit.place != hiding_place }
 
-  if visits.any(visit => visit.place == prawn and visit.attempt.is_solved) { return :eaten }
-  if visits.any(visit => visit.place == prawn) { :tried_for } else { :never_reached }
+  if visits.any(visit => visit.place == hiding_place and visit.attempt.is_solved) { return :eaten }
+  if visits.any(visit => visit.place == hiding_place) { :tried_for } else { :never_reached }
 }
 
 // Getting past a new latch on an old gate is as good as finding a new place.

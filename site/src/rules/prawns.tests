@@ -46,11 +46,11 @@ test "a prawn turns it from a gate" {
   plain = sleep_on(evening, [])
   expect route(plain) == [(:tank_lid, true), (:air_vent, true)]
 
-  lured = sleep_on(evening, [:paint_can, :radio])
-  expect route(lured) == [(:tank_lid, true), (:radio, true)]
-  expect fate(last_night(lured), :radio) == :eaten
-    and lured.found().has(:radio)
-    and lured.prawns == 0
+  steered = sleep_on(evening, [:paint_can, :radio])
+  expect route(steered) == [(:tank_lid, true), (:radio, true)]
+  expect fate(last_night(steered), :radio) == :eaten
+    and steered.found().has(:radio)
+    and steered.prawns == 0
 
   undecided = sleep_on(evening, [:radio, none])
   expect undecided == plain and undecided.prawns == 1
@@ -72,10 +72,10 @@ test "it guesses its way to a prawn, keeps what it learns, and goes nowhere else
   evening = third_evening("box+knot")
   expect route(sleep_on(evening, [])) == [(:tank_lid, true), (:radio, true), (:air_vent, false)]
 
-  lured = sleep_on(evening, [:chart_tube])
-  expect route(lured) == [(:tank_lid, true), (:chart_tube, true)]
-  expect moves_tried(last_night(lured)[1]) == [:slide, :pull, :unpick, :twist, :squeeze]
-  expect lured.mind.knows(:squeeze) and not evening.mind.knows(:squeeze)
+  steered = sleep_on(evening, [:chart_tube])
+  expect route(steered) == [(:tank_lid, true), (:chart_tube, true)]
+  expect moves_tried(last_night(steered)[1]) == [:slide, :pull, :unpick, :twist, :squeeze]
+  expect steered.mind.knows(:squeeze) and not evening.mind.knows(:squeeze)
 }
 
 test "the next evening starts with no place chosen, though there's another prawn" {
@@ -85,19 +85,19 @@ test "the next evening starts with no place chosen, though there's another prawn
 }
 
 // This follows the ticket's words, with the same evening's night without a prawn as its model.
-fn expect_night_as_told(evening: Voyage, prawn: Place) {
+fn expect_night_as_told(evening: Voyage, hiding_place: Place) {
   plain = last_night(sleep_on(evening, []))
-  lured = last_night(sleep_on(evening, [prawn]))
-  gate = plain.find_where(visit => visit.place == gates[prawn.room - 1])
+  steered = last_night(sleep_on(evening, [hiding_place]))
+  gate = plain.find_where(visit => visit.place == gates[hiding_place.room - 1])
 
   // Without a prawn, it goes on from a gate just when it has opened that and isn't tired out.
   if gate is some(index) and index + 1 < plain.size {
-    expect lured.size == index + 2 and lured[..index + 1] == plain[..index + 1]
-    expect lured[index + 1].place == prawn
-    expect fate(lured, prawn)
-      == (if lured[index + 1].attempt.is_solved { :eaten } else { :tried_for })
+    expect steered.size == index + 2 and steered[..index + 1] == plain[..index + 1]
+    expect steered[index + 1].place == hiding_place
+    expect fate(steered, hiding_place)
+      == (if steered[index + 1].attempt.is_solved { :eaten } else { :tried_for })
   } else {
-    expect lured == plain and fate(lured, prawn) == :never_reached
+    expect steered == plain and fate(steered, hiding_place) == :never_reached
   }
 }
 
@@ -123,6 +123,6 @@ test "on any voyage, a night goes as it would have until Inkling can smell the p
     expect voyage.obey(:lights_out) and voyage.obey(:next_day)
   }
 
-  expect voyage.prawns + voyage.days.count(day => day.prawn is not none)
+  expect voyage.prawns + voyage.days.count(day => day.hiding_place is not none)
     == voyage.days.sum(day => day.passed.size)
 }

@@ -88,9 +88,9 @@ pub fn five_star_orders(has_prawns: Bool) -> List<Order> {
   ]
 
   var orders: List<Order> = [:fit(:deck_hatch, :hook), :fit(:tank_lid, :clip)]
-  for (dinner, prawn) in days[..if has_prawns { 12 } else { 10 }] {
+  for (dinner, hiding_place) in days[..if has_prawns { 12 } else { 10 }] {
     orders.push(:serve(puzzle_named(dinner)))
-    if has_prawns and prawn is not none { orders.push(:hide_prawn(prawn)) }
+    if has_prawns and hiding_place is not none { orders.push(:hide_prawn(hiding_place)) }
     orders.extend([:lights_out, :next_day])
   }
 

@@ -7,8 +7,10 @@ import ./ship { gates, mischief_places }
 import ./voyage { Voyage }
 
 // What it has on the day after this evening.
-fn tomorrow(take evening: Voyage, prawn: Place? = none) -> List<Souvenir> {
-  expect evening.obey(:hide_prawn(prawn)) and evening.obey(:lights_out) and evening.obey(:next_day)
+fn tomorrow(take evening: Voyage, hiding_place: Place? = none) -> List<Souvenir> {
+  expect evening.obey(:hide_prawn(hiding_place))
+    and evening.obey(:lights_out)
+    and evening.obey(:next_day)
   evening.souvenirs()
 }
 
@@ -28,8 +30,8 @@ test "two raids give two souvenirs, in the order of the raids" {
 
 test "a raid for a prawn counts, and a place that held gives nothing" {
   evening = dine(["box", "box+knot"], "tube")
-  expect tomorrow(evening, prawn: :radio) == [:knob]
-  expect tomorrow(evening, prawn: :biscuit_jar).is_empty()
+  expect tomorrow(evening, hiding_place: :radio) == [:knob]
+  expect tomorrow(evening, hiding_place: :biscuit_jar).is_empty()
 }
 
 test "on any voyage, it has just what the night before added to its mischief" (seed: u16) {

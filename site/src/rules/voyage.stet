@@ -35,7 +35,7 @@ pub data Day {
   novelty: Novelty,
   mood: Mood,
   passed: List<Trial>,
-  prawn: MischiefPlace? = none,  // Where one was hidden, once the lights are out.
+  hiding_place: MischiefPlace? = none,  // Where a prawn was hidden, once the lights are out.
   visits: List<Visit> = [],
 }
 
@@ -58,7 +58,7 @@ pub type Voyage {
     @mind.knows(move) == (move == :pull or any day in @days { was_taught(day, move) })
   }
   claim if @phase == :dinner {
-    @days[@days.size - 1].visits.is_empty() and @days[@days.size - 1].prawn is none
+    @days[@days.size - 1].visits.is_empty() and @days[@days.size - 1].hiding_place is none
   }
   // It remembers the pairings of just the dinners that it solved, and still knows all their moves.
   claim every pairing: Pairing { @memory.seen.has(pairing) == has_solved_with(@days, pairing) }
@@ -100,7 +100,7 @@ pub type Voyage {
     }
   }
   // The prawns in hand and the prawns spent add up to the trials passed.
-  claim @prawns + @days.count(day => day.prawn is not none)
+  claim @prawns + @days.count(day => day.hiding_place is not none)
     == Trial.all.count(trial => has_passed(@days, trial))
   // A place is chosen only in the evening, with a prawn in hand, and is one that hasn't been
   // raided.
@@ -236,9 +236,9 @@ pub fn Voyage.obey(edit self, order: Order) -> Bool {
   // That's the prawn that it smells. It's reached only by the gates, and eating it raids the place.
   claim if result and order == :lights_out {
     @days.last() is some(day)
-      and day.prawn == old @hiding_place
+      and day.hiding_place == old @hiding_place
       and goes_by_the_gates(day.visits)
-      and if day.prawn is some(place) {
+      and if day.hiding_place is some(place) {
         follows_its_nose(day.visits, place)
           and not has_opened(day.visits, :scupper)
           and has_opened(day.visits, place) == has_found(day.visits, place)
@@ -378,9 +378,10 @@ fn Voyage.pass_night(edit self) {
 
   found = @found()
   edit today = @days[@days.size - 1]
-  today.prawn = @hiding_place.take()
-  if today.prawn is not none { @prawns -= 1 }
-  today.visits = roam(@ship, edit @mind, found, today.mood.restlessness, prawn: today.prawn)
+  today.hiding_place = @hiding_place.take()
+  if today.hiding_place is not none { @prawns -= 1 }
+  today.visits =
+    roam(@ship, edit @mind, found, today.mood.restlessness, hiding_place: today.hiding_place)
   @phase = :morning
   prove every trial: Trial { has_passed(@days, trial) == has_passed(old @days, trial) }
 }
@@ -496,7 +497,7 @@ pub fn Voyage.stars(self) -> Stars {
   // Only reaching port earns any, and a trial's star is kept whether or not its prawn was spent.
   claim (result > 0) == (@phase == :over(:in_port))
   claim if result > 0 {
-    result == 1 + @prawns + @days.count(day => day.prawn is not none)
+    result == 1 + @prawns + @days.count(day => day.hiding_place is not none)
   }
 
   if @phase == :over(:in_port) { 1 + @trials_passed() } else { 0 }
