@@ -27,8 +27,7 @@ pub type MischiefPlace = Place where not it.is_gate()
 
 pub const gates: List<Place> = [:tank_lid, :air_vent, :deck_hatch, :scupper]
 
-pub const mischief_places: List<MischiefPlace> =
-  Place.all.filter_map(place => MischiefPlace.of(place))
+pub const mischief_places = Place.all.filter(place => not place.is_gate())
 
 pub fn Place.is_gate(self) -> Bool { self is :tank_lid | :air_vent | :deck_hatch | :scupper }
 
