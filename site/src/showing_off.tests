@@ -165,7 +165,7 @@ test "it keeps the pen through a sulk, and has just that night's souvenir the ne
   tab.type("The key is", "in vessel 1, the screw jar")
   tab.click("Lower it into the tank")
   expect last_two_arms(tab) == List.filled(7, Text("7 is free, 8 holds the pen"))
-  expect tab.count(css(".steps .dead_end")) == 7
+  expect tab.count(css(".steps .wrong_guess")) == 7
   expect tab.is_visible("Inkling is sulking") and tab.is_visible("Spirits 38")
   expect drawn_in(tab, "pen") == [8]
   expect pass_the_night(tab) == ["Tank lid", "Radio cabinet", "Air vent"]

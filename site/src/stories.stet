@@ -37,7 +37,7 @@ pub fn clue(night: [Visit], index: Size) -> Text {
   "Opened again, spare latch and all. The marks go no farther."
 }
 
-// An attempt that fails at night always ends on a dead end, at the piece that stopped it.
+// An attempt that fails at night always ends on a wrong guess, at the piece that stopped it.
 fn setback(visit: Visit) -> Text {
   claim not result.ends_with("lead on.")
 

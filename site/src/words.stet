@@ -98,7 +98,7 @@ pub fn narration(beat: Beat) -> Text {
     :work(part, move) => {
       piece = beat.scene.puzzle.piece(part) else panic("no such piece")
       match beat.lesson {
-        :dead_end => "{arm} tries {move.gerund} the {handle(piece)}. No luck."
+        :wrong_guess => "{arm} tries {move.gerund} the {handle(piece)}. No luck."
         :discovery => "{arm} tries {move.gerund} the {handle(piece)}, and it works!"
         :nothing_new => "{arm} {deed(piece)}."
       }

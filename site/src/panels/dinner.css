@@ -31,7 +31,7 @@ li { margin: 0; }
   padding: 0.25rem 0.3rem;
 }
 .steps small { font-size: 0.65rem; letter-spacing: 0.04em; text-transform: uppercase; }
-.steps .dead_end { color: #6f6553; }
+.steps .wrong_guess { color: #6f6553; }
 .steps .discovery { border-radius: 0.4rem; background: #ffe08a; font-weight: 700; }
 
 .pinned { display: grid; gap: 0.5rem; background: #faf3e3; }

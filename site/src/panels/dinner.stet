@@ -2,7 +2,7 @@
 import ../art/hardware { Badge, CrabBadge, KeyBadge, SouvenirBadge }
 import ../keeper
 import ../playback
-import ../rules/attempt { Beat, dead_ends }
+import ../rules/attempt { Beat, wrong_guesses }
 import ../rules/scene { Scene, Step, Thing }
 import ../rules/souvenirs { carry }
 import ../rules/voyage { Day }
@@ -39,7 +39,7 @@ pub view Dinner(day: Day) {
       </div>
       <Arms scene={beat.scene} step={beat.step}/>
       <p class="patience">
-        "Wrong guesses: {dead_ends(so_far)} of the {seen.voyage.patience()} that it will put up with"
+        "Wrong guesses: {wrong_guesses(so_far)} of the {seen.voyage.patience()} that it will put up with"
       </p>
       <Steps beats={so_far}/>
     </div>

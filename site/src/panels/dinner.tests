@@ -76,7 +76,7 @@ test "a sulk's verdict says whether it ran out of patience or of arms, and has n
   serve(tab)
   expect tab.texts(css(".panel [role=status]"))[0].starts_with(reason)
   expect tab.is_visible("Spirits 38") and tab.count(css(".tally")) == 0
-  if dinner == "flask+padlock" { expect tab.count(css(".steps .dead_end")) == 7 }
+  if dinner == "flask+padlock" { expect tab.count(css(".steps .wrong_guess")) == 7 }
 }
 
 test "the commentary says when the key goes back for want of an arm" {

@@ -26,7 +26,7 @@ test "the keeper is warned of one new move that's too hard, and can still serve 
   expect warnings(tab) == ["That’s too hard for Inkling today. It gives up after 7 wrong guesses."]
   expect tab.has_text(css(".repertoire li", showing: "padlock"), "Never tried")
   expect_dinner(tab, "sulking", 32)
-  expect tab.count(css(".steps .dead_end")) == 7
+  expect tab.count(css(".steps .wrong_guess")) == 7
 }
 
 test "there's no warning once every other move has been ruled out" {
@@ -39,7 +39,7 @@ test "there's no warning when high spirits give it just enough patience" {
   tab = consider("plugged flask", "Padlock", dinners: ["box flask"])
   expect warnings(tab).is_empty() and tab.is_visible("Spirits 60")
   expect_dinner(tab, "amused", 63)
-  expect tab.count(css(".steps .dead_end")) == 7
+  expect tab.count(css(".steps .wrong_guess")) == 7
 }
 
 test "low spirits make an easier latch too hard" {

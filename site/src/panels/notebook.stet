@@ -56,7 +56,7 @@ view Repertoire() {
 
 fn progress(piece: Piece) -> Text {
   if seen.mind.knows(piece.move) { return "Learned" }
-  count = seen.mind.dead_ends(piece)
+  count = seen.mind.count_ruled_out(piece)
   if count == 0 {
     "Never tried"
   } else {

@@ -65,7 +65,7 @@ spec fn is_lesson(lesson: Lesson, step: Step, puzzle: Puzzle, earlier: Mind, lat
   :work(part, tried) = step.act else return lesson == :nothing_new and later == earlier
   piece = puzzle.piece(part) else return false
   does_work = tried == piece.move
-  (lesson == :dead_end) == (not does_work)
+  (lesson == :wrong_guess) == (not does_work)
     and (lesson == :discovery) == (does_work and not earlier.knows(tried))
     and (every move: Move {
       later.knows(move) == (earlier.knows(move) or (does_work and move == tried))
@@ -90,7 +90,7 @@ spec fn is_true_record(beats: [Beat], puzzle: Puzzle, first: Mind, patience: Int
   every turn, beat in beats {
     scene = scene_after(puzzle, beats[..turn])
     mind = mind_after(first, beats[..turn])
-    was_chosen(beat, scene, mind, turn, dead_ends(beats[..turn]) < patience)
+    was_chosen(beat, scene, mind, turn, wrong_guesses(beats[..turn]) < patience)
       and is_plan_or_guess(beat, scene, mind)
       and is_outcome(beat, scene, mind)
   }
@@ -102,7 +102,7 @@ pub spec fn has_worked(beats: [Beat], move: Move) -> Bool {
   }
 }
 
-// The octopus stops experimenting once it has met `patience` dead ends.
+// The octopus stops experimenting once it has made `patience` wrong guesses.
 pub fn tackle(puzzle: Puzzle, edit mind: Mind, patience: Int) -> Attempt {
   claim result.puzzle == puzzle
   claim is_true_record(result.beats, puzzle, old mind, patience)
@@ -121,19 +121,19 @@ pub fn tackle(puzzle: Puzzle, edit mind: Mind, patience: Int) -> Attempt {
   claim if not result.is_solved {
     last = scene_after(puzzle, result.beats)
     not has_known_opening(last, mind)
-      and (dead_ends(result.beats) >= patience or not has_guess(last, mind))
+      and (wrong_guesses(result.beats) >= patience or not has_guess(last, mind))
   }
 
   // Its patience is spent by the moves that fail, and by nothing else.
-  claim dead_ends(result.beats) == result.beats.count(beat => is_wrong(beat.scene, beat.step))
-  claim dead_ends(result.beats) <= max(patience, 0)
+  claim wrong_guesses(result.beats) == result.beats.count(beat => is_wrong(beat.scene, beat.step))
+  claim wrong_guesses(result.beats) <= max(patience, 0)
 
   // A puzzle with a flaw is never solved. It gives up on any other only when its patience is spent,
   // and the puzzle has a move that it still doesn't know.
   claim if result.is_solved {
     puzzle.flaw() is none and knows_all(mind, puzzle)
   } else if puzzle.flaw() is none {
-    dead_ends(result.beats) == max(patience, 0) and not knows_all(mind, puzzle)
+    wrong_guesses(result.beats) == max(patience, 0) and not knows_all(mind, puzzle)
   }
 
   // It forgets no move, and gains just those that it has seen work.
@@ -158,13 +158,13 @@ pub fn tackle(puzzle: Puzzle, edit mind: Mind, patience: Int) -> Attempt {
       puzzle.piece(part) is some(piece) and mind.knows(piece.move)
     }
 
-    invariant dead_ends(beats) <= max(patience, 0)
+    invariant wrong_guesses(beats) <= max(patience, 0)
 
     // Each step gets somewhere or spends patience, or else shifts the key, but never twice running.
     invariant if has_shifted_key { options.has_key_as_wanted(scene, mind) }
-    decreases (work_left(scene), max(patience, 0) - dead_ends(beats), Int(not has_shifted_key))
+    decreases (work_left(scene), max(patience, 0) - wrong_guesses(beats), Int(not has_shifted_key))
 
-    (step, plan) = match planner.decide(scene, mind, beats.size, dead_ends(beats) < patience) {
+    (step, plan) = match planner.decide(scene, mind, beats.size, wrong_guesses(beats) < patience) {
       :follow(steps) => (steps[0], steps)
       :experiment(guess) => (guess, List<Step>())
       :give_up => break
@@ -192,7 +192,7 @@ fn learn_from(step: Step, puzzle: Puzzle, edit mind: Mind) -> Lesson {
   mind.notice(puzzle.piece(part) else panic("a missing piece can't be worked on"), move)
 }
 
-pub fn dead_ends(beats: [Beat]) -> Int { beats.count(beat => beat.lesson == :dead_end) }
+pub fn wrong_guesses(beats: [Beat]) -> Int { beats.count(beat => beat.lesson == :wrong_guess) }
 
 pub fn Attempt.discoveries(self) -> List<Move> {
   @beats.filter_map(beat => if beat.lesson == :discovery and beat.step.act is :work(_, move) {

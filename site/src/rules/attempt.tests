@@ -14,7 +14,7 @@ test "what it ruled out before giving up shortens its next attempt" {
   var mind = Mind(3)
   locked = Puzzle { layers: [Layer { vessel: :flask, upper: :padlock }] }
   first = tackle(locked, edit mind, 4)
-  expect not first.is_solved and dead_ends(first.beats) == 4
+  expect not first.is_solved and wrong_guesses(first.beats) == 4
   expect tackle(locked, edit mind, 4).is_solved
 }
 

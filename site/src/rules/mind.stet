@@ -42,11 +42,12 @@ pub fn Mind.hunches(self, piece: Piece) -> List<Move> {
   untried.sorted_by(move => not @knows(move))
 }
 
-pub fn Mind.dead_ends(self, piece: Piece) -> Int {
+// How many moves it has ruled out for this kind of piece, in all its attempts so far.
+pub fn Mind.count_ruled_out(self, piece: Piece) -> Int {
   @ruled_out.count(((tried, _)) => tried == piece)
 }
 
-pub type Lesson = dead_end | discovery | nothing_new
+pub type Lesson = wrong_guess | discovery | nothing_new
 
 // Remembers what came of trying a move on a piece.
 pub fn Mind.notice(edit self, piece: Piece, move: Move) -> Lesson {
@@ -61,12 +62,12 @@ pub fn Mind.notice(edit self, piece: Piece, move: Move) -> Lesson {
       == (old @ruled_out.has(other) or (other == (piece, move) and move != piece.move))
   }
 
-  claim (result == :dead_end) == (move != piece.move)
+  claim (result == :wrong_guess) == (move != piece.move)
   claim (result == :discovery) == (move == piece.move and not old @knows(move))
 
   if move != piece.move {
     @ruled_out.push_unique((piece, move))
-    return :dead_end
+    return :wrong_guess
   }
 
   if @knows(move) { return :nothing_new }

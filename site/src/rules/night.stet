@@ -1,12 +1,12 @@
 // What the octopus gets up to once the lights are out.
-import ./attempt { Attempt, dead_ends, has_worked, tackle }
+import ./attempt { Attempt, has_worked, tackle, wrong_guesses }
 import ./mind { Mind, knows_all }
 import ./pieces { Move }
 import ./planner
 import ./scene { Scene }
 import ./ship { MischiefPlace, Place, Ship, gates }
 
-// A dead end uses up one unit of energy, and a place that's opened for the first time uses this
+// A wrong guess uses up one unit of energy, and a place that's opened for the first time uses this
 // many.
 const cost_of_a_find = 3
 
@@ -22,8 +22,8 @@ pub spec fn leads_into(visits: [Visit], room: Int) -> Bool {
   }
 }
 
-pub spec fn wrong_guesses(visits: [Visit]) -> Int {
-  visits.sum(visit => dead_ends(visit.attempt.beats))
+pub spec fn wrong_guesses_in_night(visits: [Visit]) -> Int {
+  visits.sum(visit => wrong_guesses(visit.attempt.beats))
 }
 
 pub spec fn has_worked_on(visits: [Visit], move: Move) -> Bool {
@@ -77,14 +77,14 @@ pub fn roam(
   claim every visit in result { visit.attempt.puzzle == ship.puzzle(visit.place) }
 
   // It makes no more wrong guesses in the whole night than its mood allows.
-  claim wrong_guesses(result) <= max(restlessness, 0)
+  claim wrong_guesses_in_night(result) <= max(restlessness, 0)
 
   // Every raid but the last leaves it some energy.
   claim (result.count(is_raid) - 1) * cost_of_a_find < max(restlessness, 0)
 
   // It gives up on a place only once it has guessed at it.
   claim every visit in result {
-    visit.attempt.is_solved or dead_ends(visit.attempt.beats) > 0
+    visit.attempt.is_solved or wrong_guesses(visit.attempt.beats) > 0
   }
 
   // A place that it opens is a find, unless it was found before.
@@ -121,7 +121,7 @@ pub fn roam(
   while energy > 0 and room < gates.size {
     invariant room >= 0 and every reached in 0..=room { leads_into(visits, reached) }
     invariant every index, earlier in visits { leads_into(visits[..index], earlier.place.room) }
-    invariant wrong_guesses(visits) <= min(restlessness - energy, max(restlessness, 0))
+    invariant wrong_guesses_in_night(visits) <= min(restlessness - energy, max(restlessness, 0))
     invariant every other: Place {
       opened.has(other) == (found.has(other) or has_opened(visits, other))
         and has_found(visits, other) == (has_opened(visits, other) and not found.has(other))
@@ -188,7 +188,7 @@ pub fn Visit.is_breakthrough(self) -> Bool {
 }
 
 fn Visit.cost(self) -> Int {
-  dead_ends(@attempt.beats) + (if @is_breakthrough() { cost_of_a_find } else { 0 })
+  wrong_guesses(@attempt.beats) + (if @is_breakthrough() { cost_of_a_find } else { 0 })
 }
 
 // It makes for the sea if it has a plan for the next gate. Failing that, any new mischief that it

@@ -23,7 +23,7 @@ test "with no mischief in reach, it experiments on the next gate until it's tire
   var mind = Mind(1, known: [:pull, :slide])
   visits = roam(Ship.unlatched(), edit mind, [:tank_lid, :ink_bottle, :radio], 2)
   expect route(visits) == [(:tank_lid, true), (:air_vent, false)]
-  expect mind.ruled_out.size == 2 and mind.dead_ends(:tube) == 2
+  expect mind.ruled_out.size == 2 and mind.count_ruled_out(:tube) == 2
 }
 
 test "a new latch stops it at a gate that it had mastered" {

@@ -4,6 +4,7 @@ import codec
 import random
 import sha256
 import ./attempt { Attempt }
+import ./mind { Lesson }
 import ./pieces { latches }
 import ./samples { gentle_puzzle, random_puzzle }
 import ./puzzle { Puzzle }
@@ -11,9 +12,16 @@ import ./ship { gates, mischief_places }
 import ./trials { Trial }
 import ./voyage { Voyage }
 
+// The digests were taken with these words, whatever the code now calls each lesson.
+table spelling(lesson: Lesson) -> Str {
+  :wrong_guess => "dead_end"
+  :discovery   => "discovery"
+  :nothing_new => "nothing_new"
+}
+
 fn transcript(attempt: Attempt) -> Text {
   steps = attempt.beats.map(
-    beat => "{beat.step.arm} {beat.lesson.name} " + match beat.step.act {
+    beat => "{beat.step.arm} {spelling(beat.lesson)} " + match beat.step.act {
       :work(part, move) => "{move.name} {part.layer} {part.slot.name}"
       :steady(layer) => "steady {layer}"
       :take_key => "take key"

@@ -1,10 +1,10 @@
 // The whole game. A voyage follows from its seed and the keeper's orders, and from nothing else.
 import json { Json }
-import ./attempt { Attempt, dead_ends, has_worked, tackle }
+import ./attempt { Attempt, has_worked, tackle, wrong_guesses }
 import ./mind { Mind, knows_all }
 import ./night {
   Visit, finds, follows_its_nose, goes_by_the_gates, has_found, has_opened, has_worked_on, is_raid,
-  leads_into, roam, wrong_guesses,
+  leads_into, roam, wrong_guesses_in_night,
 }
 import ./novelty { Memory, Mood, Novelty, Pairing, has_pairing }
 import ./pieces { Latch, Move }
@@ -77,7 +77,7 @@ pub type Voyage {
     any day in @days { has_found(day.visits, :scupper) }
   }
   // No night has more wrong guesses than that day's mood allows.
-  claim every day in @days { wrong_guesses(day.visits) <= day.mood.restlessness }
+  claim every day in @days { wrong_guesses_in_night(day.visits) <= day.mood.restlessness }
   // No night has more than two raids.
   claim every day in @days { day.visits.count(is_raid) <= most_souvenirs }
   // A trial is passed by the first solved dinner that meets it, unless that comes too late.
@@ -317,9 +317,9 @@ fn Voyage.serve(edit self, puzzle: Puzzle) {
   claim @days.last() is some(day)
     and day.dinner.puzzle == puzzle
     and (day.mood == :sulking) == (not day.dinner.is_solved)
-    and dead_ends(day.dinner.beats) <= old @patience()
+    and wrong_guesses(day.dinner.beats) <= old @patience()
     and if day.mood == :sulking and puzzle.flaw() is none {
-      dead_ends(day.dinner.beats) == old @patience()
+      wrong_guesses(day.dinner.beats) == old @patience()
     }
 
   // A dinner is scored as it was forecast, and one that's too hard has just one new move.
@@ -453,7 +453,7 @@ pub fn Voyage.standing(self, trial: Trial) -> Standing {
 
 pub fn Voyage.trials_passed(self) -> Int { Trial.all.count(trial => has_passed(@days, trial)) }
 
-// How many dead ends it will put up with at dinner.
+// How many wrong guesses it will put up with at dinner.
 pub fn Voyage.patience(self) -> Int { 5 + @spirits / 20 }
 
 // A morning is counted with the day before it, whose night it reveals.

@@ -70,7 +70,7 @@ test "a dinner that's too hard has one new move, and takes all of the day's pati
     patience = voyage.patience()
     live_a_day(edit voyage, puzzle)
     if is_too_hard and voyage.days.last() is some(day) {
-      expect day.novelty.moves.size == 1 and dead_ends(day.dinner.beats) == patience
+      expect day.novelty.moves.size == 1 and wrong_guesses(day.dinner.beats) == patience
     }
   }
 }
