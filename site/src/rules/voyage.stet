@@ -13,22 +13,18 @@ import ./ship { MischiefPlace, Place, Ship, gates, is_fitted, latches_on_gates }
 import ./souvenirs { Souvenir, loot, most_souvenirs }
 import ./trials { Standing, Trial }
 
+part voyage/forecast, voyage/score
+
 pub const days_to_port = 12
 const spare_latches = 2
 
 pub type Spirits = Int where 0 <= it <= 100
-
-pub const most_stars = 5
-pub type Stars = Int where 0 <= it <= most_stars
 
 pub type Order = serve(Puzzle) | lights_out | next_day | fit(Place, Latch) | hide_prawn(Place?)
 pub Order is Json
 
 pub type Ending = in_port | escaped | released
 pub type Phase = building | dinner | morning | over(Ending)
-
-// A reason why the octopus won't, or might not, get into a dinner.
-pub type Warning = flaw(Flaw) | lot_to_learn | too_hard_today
 
 pub data Day {
   dinner: Attempt,
@@ -107,12 +103,6 @@ pub type Voyage {
   claim if @hiding_place is some(place) {
     @phase == :dinner and @prawns > 0 and every day in @days { not has_found(day.visits, place) }
   }
-
-spec fn meets(day: Day, ship: Ship, trial: Trial) -> Bool {
-  day.dinner.is_solved and trial.is_met_by(ship, day.dinner.puzzle)
-}
-
-fn has_passed(days: [Day], trial: Trial) -> Bool { days.any(day => day.passed.has(trial)) }
 
 spec fn was_taught(day: Day, move: Move) -> Bool {
   has_worked(day.dinner.beats, move) or has_worked_on(day.visits, move)
@@ -362,17 +352,6 @@ fn Voyage.serve(edit self, puzzle: Puzzle) {
   @phase = :dinner
 }
 
-proof fn new_passes_add_up(earlier: [Day], later: [Day], passed: [Trial]) {
-  require passed.size == Trial.all.count(trial => passed.has(trial))
-  require every trial in passed { not has_passed(earlier, trial) }
-  require every trial: Trial {
-    has_passed(later, trial) == (has_passed(earlier, trial) or passed.has(trial))
-  }
-
-  claim Trial.all.count(trial => has_passed(later, trial))
-    == Trial.all.count(trial => has_passed(earlier, trial)) + passed.size
-}
-
 fn Voyage.pass_night(edit self) {
   proved require @phase == :dinner
 
@@ -385,76 +364,6 @@ fn Voyage.pass_night(edit self) {
   @phase = :morning
   prove every trial: Trial { has_passed(@days, trial) == has_passed(old @days, trial) }
 }
-
-pub fn Voyage.novelty(self, puzzle: Puzzle) -> Novelty {
-  claim result.moves.is_empty() == knows_all(@mind, puzzle)
-
-  // A pairing is fresh until the octopus has solved a dinner that has it.
-  claim every pairing: Pairing {
-    result.pairings.has(pairing)
-      == (has_pairing(puzzle, pairing) and not has_solved_with(@days, pairing))
-  }
-
-  claim if has_solved(@days, puzzle) { result.moves.is_empty() and result.pairings.is_empty() }
-
-  @memory.novelty(puzzle, @mind.known)
-}
-
-pub fn Voyage.warnings(self, puzzle: Puzzle) -> List<Warning> {
-  claim every flaw: Flaw { result.has(:flaw(flaw)) == (puzzle.flaw() == flaw) }
-  claim result.has(:lot_to_learn) == (@novelty(puzzle).moves.size > 1)
-  claim terminates
-  claim never panics
-
-  var warnings = List<Warning>()
-  if puzzle.flaw() is some(flaw) { warnings.push(:flaw(flaw)) }
-  if @novelty(puzzle).moves.size > 1 { warnings.push(:lot_to_learn) }
-  if warnings.is_empty() and not @would_get_in(puzzle) { warnings.push(:too_hard_today) }
-  warnings
-}
-
-// Rehearses the dinner with a copy of its mind, so that the octopus itself learns nothing.
-fn Voyage.would_get_in(self, puzzle: Puzzle) -> Bool {
-  var understudy = copy @mind
-  tackle(puzzle, edit understudy, @patience()).is_solved
-}
-
-// The trials that this dinner would pass, if the octopus got in.
-pub fn Voyage.would_pass(self, puzzle: Puzzle) -> List<Trial> {
-  // It names those that the puzzle meets in time, and that no dinner has met before.
-  claim every trial: Trial {
-    result.has(trial)
-      == (puzzle.flaw() is none
-        and trial.is_met_by(@ship, puzzle)
-        and @days.size < trial.due
-        and @phase is not :over(_)
-        and every day in @days { not meets(day, @ship, trial) })
-  }
-
-  // None is named twice.
-  claim result.size == Trial.all.count(trial => result.has(trial))
-
-  if puzzle.flaw() is not none { return [] }
-  Trial.all.filter(trial => @standing(trial) == :open and trial.is_met_by(@ship, puzzle))
-}
-
-pub fn Voyage.standing(self, trial: Trial) -> Standing {
-  claim (result == :passed) == any day in @days { day.passed.has(trial) }
-  claim (result == :missed) == (result != :passed and @days.size >= trial.due)
-
-  // A trial is open just while there may still be a dinner that could pass it.
-  claim (result == :open)
-    == (result != :passed and @days.size < trial.due and @phase is not :over(_))
-
-  if has_passed(@days, trial) { return :passed }
-  if @days.size >= trial.due { return :missed }
-  if @phase is :over(_) { :cut_short } else { :open }
-}
-
-pub fn Voyage.trials_passed(self) -> Int { Trial.all.count(trial => has_passed(@days, trial)) }
-
-// How many wrong guesses it will put up with at dinner.
-pub fn Voyage.patience(self) -> Int { 5 + @spirits / 20 }
 
 // A morning is counted with the day before it, whose night it reveals.
 pub fn Voyage.day_number(self) -> Int {
@@ -491,14 +400,4 @@ pub fn Voyage.ending(self) -> Ending? {
   if @spirits == 0 { return :released }
   if @days.size == days_to_port { return :in_port }
   none
-}
-
-pub fn Voyage.stars(self) -> Stars {
-  // Only reaching port earns any, and a trial's star is kept whether or not its prawn was spent.
-  claim (result > 0) == (@phase == :over(:in_port))
-  claim if result > 0 {
-    result == 1 + @prawns + @days.count(day => day.hiding_place is not none)
-  }
-
-  if @phase == :over(:in_port) { 1 + @trials_passed() } else { 0 }
 }
