@@ -4,6 +4,39 @@ part of voyage
 // A reason why the octopus won't, or might not, get into a dinner.
 pub type Warning = flaw(Flaw) | lot_to_learn | too_hard_today
 
+// What the forecast promises of the dinner that follows it, which is `day`'s. `Voyage.obey` claims
+// this of every dinner.
+spec fn went_as_forecast(before: Voyage, puzzle: Puzzle, day: Day) -> Bool {
+  is_sulk = day.mood == :sulking
+  is_solvable = puzzle.flaw() is none
+  is_too_hard = before.warnings(puzzle).has(:too_hard_today)
+  new_moves = before.novelty(puzzle).moves.size
+
+  // It's scored as it was forecast.
+  day.novelty == before.novelty(puzzle)
+    and day.mood == day.novelty.mood(day.dinner.is_solved)
+    // No dinner ends in a sulk that the keeper wasn't warned of.
+    and (if is_sulk { not before.warnings(puzzle).is_empty() })
+    // The two cautions that say it "will sulk" are never wrong.
+    and (every flaw: Flaw {
+      if before.warnings(puzzle).has(:flaw(flaw)) { is_sulk }
+    })
+    // "Too hard today" is never a false alarm. It's kept for the sulks that have no other warning,
+    // and those have just one new move.
+    and is_too_hard == (is_sulk and is_solvable and new_moves <= 1)
+    and (if is_too_hard { new_moves == 1 })
+    // It makes no more wrong guesses than the forecast said, and sulks at a puzzle that could be
+    // solved only once it has made them all.
+    and wrong_guesses(day.dinner.beats) <= before.patience()
+    and (if is_sulk and is_solvable { wrong_guesses(day.dinner.beats) == before.patience() })
+    // If it gets in, it passes just the trials that the forecast named, and otherwise none.
+    and if day.dinner.is_solved {
+      day.passed == before.would_pass(puzzle)
+    } else {
+      day.passed.is_empty()
+    }
+}
+
 // How many wrong guesses it will put up with at dinner.
 pub fn Voyage.patience(self) -> Int { 5 + @spirits / 20 }
 

@@ -4,6 +4,37 @@ part of voyage
 pub const most_stars = 5
 pub type Stars = Int where 0 <= it <= most_stars
 
+// A trial is passed by the first solved dinner that meets it, unless that comes too late. Every
+// Voyage keeps this promise and the next two.
+spec fn are_trials_fairly_passed(days: [Day], ship: Ship) -> Bool {
+  (every index, day in days {
+    every trial: Trial {
+      day.passed.has(trial)
+        == (index < trial.due
+          and meets(day, ship, trial)
+          and every earlier in 0..index { not meets(days[earlier], ship, trial) })
+    }
+  })
+    and every trial: Trial {
+      has_passed(days, trial)
+        == any index, day in days { index < trial.due and meets(day, ship, trial) }
+    }
+}
+
+spec fn does_no_trial_pay_twice(days: [Day]) -> Bool {
+  every later, day in days {
+    every trial in day.passed {
+      every earlier in 0..later { not days[earlier].passed.has(trial) }
+    }
+  }
+}
+
+// The prawns in hand and the prawns spent add up to the trials passed.
+spec fn do_prawns_add_up(days: [Day], in_hand: Int) -> Bool {
+  in_hand + days.count(day => day.hiding_place is not none)
+    == Trial.all.count(trial => has_passed(days, trial))
+}
+
 spec fn meets(day: Day, ship: Ship, trial: Trial) -> Bool {
   day.dinner.is_solved and trial.is_met_by(ship, day.dinner.puzzle)
 }
