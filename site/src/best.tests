@@ -1,6 +1,6 @@
 import test_tabs { BrowserTab, css }
-import ./playing { follow_the_marks, live_a_day, orders_for, save_text, set_sail }
-import ./rules/samples { five_star_orders }
+import ./playing { follow_the_marks, live_a_day, save_text, set_sail }
+import ./rules/samples { five_star_orders, orders_for }
 
 with test_tabs
 

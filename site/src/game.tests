@@ -1,7 +1,8 @@
 import test_tabs { BrowserTab, css, open_blank_tab, open_tab }
 import ./playing {
-  build, fasten, follow_the_marks, hide_prawn, live_a_day, orders_for, save_text, serve, set_sail,
+  build, fasten, follow_the_marks, hide_prawn, live_a_day, save_text, serve, set_sail,
 }
+import ./rules/samples { orders_for }
 
 with test_tabs
 

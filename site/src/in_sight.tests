@@ -3,8 +3,9 @@ import random
 import test_tabs { BrowserTab, css, open_blank_tab, wait }
 import ./playing {
   build, evening_with_a_prawn, fasten, fill_bench, follow_the_marks, hide_prawn, is_inside,
-  orders_for, save_text, set_sail,
+  save_text, set_sail,
 }
+import ./rules/samples { orders_for }
 
 with test_tabs
 

@@ -4,18 +4,8 @@ import random
 import test_tabs { BoundingBox, BrowserTab, css, open_tab }
 import ./rules/draft { Draft, Row }
 import ./rules/puzzle { Puzzle }
-import ./rules/samples { puzzle_named, random_puzzle }
+import ./rules/samples { orders_for, random_puzzle }
 import ./rules/voyage { Order }
-
-// Each of `dinners` is a day gone by, with its layers from the outside in, as in "box+hook flask".
-pub fn orders_for(dinners: [Str]) -> List<Order> {
-  var orders = List<Order>()
-  for dinner in dinners {
-    orders.extend([:serve(puzzle_named(dinner)), :lights_out, :next_day])
-  }
-
-  orders
-}
 
 pub fn save_text(seed: Int, orders: [Order]) -> Text {
   "\{\"seed\": {seed}, \"orders\": {json.encode(orders.list())}}"

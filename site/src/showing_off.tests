@@ -2,10 +2,9 @@
 import test_tabs { BrowserTab, css, wait }
 import ./art/point { Point }
 import ./playing {
-  build, evening_with_a_prawn, fasten, follow_the_marks, hide_prawn, orders_for, save_text, serve,
-  set_sail,
+  build, evening_with_a_prawn, fasten, follow_the_marks, hide_prawn, save_text, serve, set_sail,
 }
-import ./rules/samples { puzzle_named }
+import ./rules/samples { orders_for, puzzle_named }
 
 with test_tabs
 

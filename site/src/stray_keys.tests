@@ -1,9 +1,8 @@
 // A press of Enter or Space that's late, or one too many, never costs a move.
 import json { Json }
 import test_tabs { BrowserTab, css, wait }
-import ./playing {
-  build, day_three, evening_with_a_prawn, fasten, live_a_day, orders_for, save_text, set_sail,
-}
+import ./playing { build, day_three, evening_with_a_prawn, fasten, live_a_day, save_text, set_sail }
+import ./rules/samples { orders_for }
 import ./rules/voyage { Order, Voyage }
 
 with test_tabs

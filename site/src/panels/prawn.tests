@@ -1,9 +1,8 @@
 import test_tabs { BrowserTab, css, open_tab }
 import ../playing {
-  build, evening_with_a_prawn, fasten, follow_the_marks, hide_prawn, orders_for, save_text, serve,
-  set_sail,
+  build, evening_with_a_prawn, fasten, follow_the_marks, hide_prawn, save_text, serve, set_sail,
 }
-import ../rules/samples { puzzle_named }
+import ../rules/samples { day_of, orders_for, puzzle_named }
 import ../rules/ship { Place }
 import ../rules/voyage { Order }
 
@@ -119,7 +118,7 @@ test "the keeper is told when there's a prawn, but nowhere left to hide it" {
     "jar tube tube",
   ])
   for (dinner, place) in [("box+hook", Place.paint_can), ("flask", Place.flag_locker)] {
-    orders.extend([:serve(puzzle_named(dinner)), :hide_prawn(place), :lights_out, :next_day])
+    orders += day_of(puzzle_named(dinner), hiding_place: place)
   }
 
   tab = set_sail()

@@ -1,18 +1,12 @@
 import random
 import ./night { Visit, fate }
 import ./pieces { Move, latches }
-import ./samples { dine, gentle_puzzle, puzzle_named }
+import ./samples { after, dine, gentle_puzzle, puzzle_named }
 import ./ship { Place, gates, mischief_places }
 import ./voyage { Voyage }
 
 // Day 3's verdict, with one prawn in hand.
 fn third_evening(dinner: Str) -> Voyage { dine(["box", "box+knot"], dinner) }
-
-fn sleep_on(take voyage: Voyage, choices: [Place?]) -> Voyage {
-  for choice in choices { expect voyage.obey(:hide_prawn(choice)) }
-  expect voyage.obey(:lights_out)
-  voyage
-}
 
 fn last_night(voyage: Voyage) -> List<Visit> { voyage.days[voyage.days.size - 1].visits }
 
@@ -43,26 +37,26 @@ test "a prawn can be hidden only in the evening, only if there's one, and only i
 test "a prawn turns it from a gate" {
   evening = third_evening("tube")
   expect evening.days[2].mood == :delighted
-  plain = sleep_on(evening, [])
+  plain = after(evening, [:lights_out])
   expect route(plain) == [(:tank_lid, true), (:air_vent, true)]
 
-  steered = sleep_on(evening, [:paint_can, :radio])
+  steered = after(evening, [:hide_prawn(:paint_can), :hide_prawn(:radio), :lights_out])
   expect route(steered) == [(:tank_lid, true), (:radio, true)]
   expect fate(last_night(steered), :radio) == :eaten
     and steered.found().has(:radio)
     and steered.prawns == 0
 
-  undecided = sleep_on(evening, [:radio, none])
+  undecided = after(evening, [:hide_prawn(:radio), :hide_prawn(none), :lights_out])
   expect undecided == plain and undecided.prawns == 1
 }
 
 test "a prawn is spent even if it's tried for in vain, or never reached" {
-  vain = sleep_on(third_evening("tube"), [:biscuit_jar])
+  vain = after(third_evening("tube"), [:hide_prawn(:biscuit_jar), :lights_out])
   expect route(vain) == [(:tank_lid, true), (:biscuit_jar, false)]
   expect moves_tried(last_night(vain)[1]) == [:slide]
   expect fate(last_night(vain), :biscuit_jar) == :tried_for and not vain.found().has(:biscuit_jar)
 
-  far = sleep_on(third_evening("tube"), [:crab_barrel])
+  far = after(third_evening("tube"), [:hide_prawn(:crab_barrel), :lights_out])
   expect route(far) == [(:tank_lid, true), (:air_vent, true)]
   expect fate(last_night(far), :crab_barrel) == :never_reached
   expect vain.prawns == 0 and far.prawns == 0
@@ -70,24 +64,26 @@ test "a prawn is spent even if it's tried for in vain, or never reached" {
 
 test "it guesses its way to a prawn, keeps what it learns, and goes nowhere else" {
   evening = third_evening("box+knot")
-  expect route(sleep_on(evening, [])) == [(:tank_lid, true), (:radio, true), (:air_vent, false)]
+  expect route(after(evening, [:lights_out]))
+    == [(:tank_lid, true), (:radio, true), (:air_vent, false)]
 
-  steered = sleep_on(evening, [:chart_tube])
+  steered = after(evening, [:hide_prawn(:chart_tube), :lights_out])
   expect route(steered) == [(:tank_lid, true), (:chart_tube, true)]
   expect moves_tried(last_night(steered)[1]) == [:slide, :pull, :unpick, :twist, :squeeze]
   expect steered.mind.knows(:squeeze) and not evening.mind.knows(:squeeze)
 }
 
 test "the next evening starts with no place chosen, though there's another prawn" {
-  var voyage = sleep_on(dine(["box", "flask+knot"], "box+knot+hook"), [:flag_locker])
+  var voyage =
+    after(dine(["box", "flask+knot"], "box+knot+hook"), [:hide_prawn(:flag_locker), :lights_out])
   expect voyage.obey(:next_day) and voyage.obey(:serve(puzzle_named("jar")))
-  expect voyage.hiding_place is none and sleep_on(voyage, []).prawns == 1
+  expect voyage.hiding_place is none and after(voyage, [:lights_out]).prawns == 1
 }
 
 // This follows the ticket's words, with the same evening's night without a prawn as its model.
 fn expect_night_as_told(evening: Voyage, hiding_place: Place) {
-  plain = last_night(sleep_on(evening, []))
-  steered = last_night(sleep_on(evening, [hiding_place]))
+  plain = last_night(after(evening, [:lights_out]))
+  steered = last_night(after(evening, [:hide_prawn(hiding_place), :lights_out]))
   gate = plain.find_where(visit => visit.place == gates[hiding_place.room - 1])
 
   // Without a prawn, it goes on from a gate just when it has opened that and isn't tired out.

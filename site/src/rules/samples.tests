@@ -57,20 +57,34 @@ pub fn gentle_puzzle(known: [Move], edit rng: random.Rng) -> Puzzle {
   Puzzle { layers, key_depth: if rng.chance(0.75) { 0 } else { rng.between(0, layers.size) } }
 }
 
-// Serves a dinner on seed 7, after these days, and stops at its verdict.
-pub fn dine(earlier: [Str], dinner: Str) -> Voyage {
-  var voyage = Voyage(7)
-  for name in earlier {
-    expect voyage.obey(:serve(puzzle_named(name)))
-      and voyage.obey(:lights_out)
-      and voyage.obey(:next_day)
-  }
+// One whole day. A prawn is hidden only if a place is given.
+pub fn day_of(dinner: Puzzle, hiding_place: Place? = none) -> List<Order> {
+  var orders: List<Order> = [:serve(dinner)]
+  if hiding_place is not none { orders.push(:hide_prawn(hiding_place)) }
+  orders + night
+}
 
-  expect voyage.obey(:serve(puzzle_named(dinner)))
+// What takes a voyage from a verdict to the next day.
+pub const night: List<Order> = [:lights_out, :next_day]
+
+// A whole day for each dinner, named as for `puzzle_named`.
+pub fn orders_for(dinners: [Str]) -> List<Order> {
+  dinners.flat_map(dinner => day_of(puzzle_named(dinner)))
+}
+
+// The voyage after these orders. The test fails if one is refused.
+pub fn after(take voyage: Voyage, orders: [Order]) -> Voyage {
+  for order in orders { expect voyage.obey(order) }
   voyage
 }
 
-// The ticket's five-star voyage on seed 7. Without its prawns, it ends on the tenth night.
+// Serves a dinner on seed 7, after these days, and stops at its verdict.
+pub fn dine(earlier: [Str], dinner: Str) -> Voyage {
+  after(Voyage(7), orders_for(earlier) + [:serve(puzzle_named(dinner))])
+}
+
+// A voyage on seed 7 that passes every trial and reaches port. Without its prawns, it ends on the
+// tenth night.
 pub fn five_star_orders(has_prawns: Bool) -> List<Order> {
   days: List<(Text, Place?)> = [
     ("box", none),
@@ -89,9 +103,10 @@ pub fn five_star_orders(has_prawns: Bool) -> List<Order> {
 
   var orders: List<Order> = [:fit(:deck_hatch, :hook), :fit(:tank_lid, :clip)]
   for (dinner, hiding_place) in days[..if has_prawns { 12 } else { 10 }] {
-    orders.push(:serve(puzzle_named(dinner)))
-    if has_prawns and hiding_place is not none { orders.push(:hide_prawn(hiding_place)) }
-    orders.extend([:lights_out, :next_day])
+    orders += day_of(
+      puzzle_named(dinner),
+      hiding_place: if has_prawns { hiding_place } else { none },
+    )
   }
 
   orders

@@ -2,36 +2,28 @@ import random
 import ./attempt { tackle }
 import ./mind { Mind }
 import ./pieces { Move, latches }
-import ./samples { dine, gentle_puzzle, puzzle_named }
+import ./samples { after, dine, gentle_puzzle, night, puzzle_named }
 import ./ship { gates, mischief_places }
-import ./voyage { Voyage }
-
-// What it has on the day after this evening.
-fn tomorrow(take evening: Voyage, hiding_place: Place? = none) -> List<Souvenir> {
-  expect evening.obey(:hide_prawn(hiding_place))
-    and evening.obey(:lights_out)
-    and evening.obey(:next_day)
-  evening.souvenirs()
-}
+import ./voyage { Order, Voyage }
 
 test "a raid gives a souvenir for one day, and a gate gives none" {
   expect Voyage(7).souvenirs().is_empty() and dine([], "box").souvenirs().is_empty()
-  expect tomorrow(dine([], "box")).is_empty()
-  expect tomorrow(dine(["box"], "box+knot")) == [:pen]
+  expect after(dine([], "box"), night).souvenirs().is_empty()
+  expect after(dine(["box"], "box+knot"), night).souvenirs() == [:pen]
 
   var voyage = dine(["box", "box+knot"], "tube")
-  expect voyage.souvenirs() == [:pen] and tomorrow(voyage).is_empty()
+  expect voyage.souvenirs() == [:pen] and after(voyage, night).souvenirs().is_empty()
   expect voyage.obey(:lights_out) and voyage.souvenirs().is_empty()
 }
 
 test "two raids give two souvenirs, in the order of the raids" {
-  expect tomorrow(dine(["box", "box+knot", "tube"], "box")) == [:knob, :chart]
+  expect after(dine(["box", "box+knot", "tube"], "box"), night).souvenirs() == [:knob, :chart]
 }
 
 test "a raid for a prawn counts, and a place that held gives nothing" {
   evening = dine(["box", "box+knot"], "tube")
-  expect tomorrow(evening, hiding_place: :radio) == [:knob]
-  expect tomorrow(evening, hiding_place: :biscuit_jar).is_empty()
+  expect after(evening, [Order.hide_prawn(:radio)] + night).souvenirs() == [:knob]
+  expect after(evening, [Order.hide_prawn(:biscuit_jar)] + night).souvenirs().is_empty()
 }
 
 test "on any voyage, it has just what the night before added to its mischief" (seed: u16) {

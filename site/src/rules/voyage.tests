@@ -1,17 +1,12 @@
 import random
 import ./pieces { Vessel }
 import ./puzzle { Layer }
-import ./samples { five_star_orders, gentle_puzzle, random_puzzle }
+import ./samples { after, day_of, five_star_orders, gentle_puzzle, orders_for, random_puzzle }
 
 fn nest(vessels: [Vessel]) -> Puzzle { Puzzle { layers: vessels.map(vessel => Layer { vessel }) } }
 
-fn live_a_day(edit voyage: Voyage, puzzle: Puzzle) {
-  expect voyage.obey(:serve(puzzle)) and voyage.obey(:lights_out) and voyage.obey(:next_day)
-}
-
 test "a move that's learned at dinner is used on the tank that night" (seed: Int) {
-  var voyage = Voyage(seed)
-  live_a_day(edit voyage, nest([:box, :flask]))
+  voyage = after(Voyage(seed), orders_for(["box flask"]))
   expect voyage.days[0].mood == :delighted and voyage.spirits == 60
   expect voyage.found() == [:tank_lid] and voyage.day_number() == 2
 }
@@ -32,26 +27,21 @@ test "there are two spare latches, and they fit only on gates that have room" {
 }
 
 test "an impossible box makes it sulk, and leaves its pairings fresh" {
-  var voyage = Voyage(1)
-  live_a_day(edit voyage, Puzzle {
-    layers: [Layer { vessel: :box, upper: :padlock }],
-    key_depth: 1,
-  })
-
+  locked = Puzzle { layers: [Layer { vessel: :box, upper: :padlock }], key_depth: 1 }
+  voyage = after(Voyage(1), day_of(locked))
   expect voyage.days[0].mood == :sulking and voyage.spirits == 32
   expect voyage.memory.seen.is_empty()
 }
 
 test "the same flask every day ends the voyage in five" {
-  var voyage = Voyage(1)
-  for _ in 0..5 { live_a_day(edit voyage, nest([:flask])) }
+  voyage = after(Voyage(1), orders_for(["flask", "flask", "flask", "flask", "flask"]))
   expect voyage.phase == :over(:released)
 }
 
 test "any voyage comes to an end, and a dinner scores just the moves that it taught" (seed: u8) {
   var rng = random.new(seed)
   var voyage = Voyage(seed)
-  while voyage.phase == :building { live_a_day(edit voyage, random_puzzle(edit rng)) }
+  while voyage.phase == :building { voyage = after(voyage, day_of(random_puzzle(edit rng))) }
   expect voyage.phase is :over(_)
   for day in voyage.days {
     expect not day.visits.is_empty()
@@ -68,7 +58,7 @@ test "a dinner that's too hard has one new move, and takes all of the day's pati
     puzzle = gentle_puzzle(voyage.mind.known, edit rng)
     is_too_hard = voyage.warnings(puzzle).has(:too_hard_today)
     patience = voyage.patience()
-    live_a_day(edit voyage, puzzle)
+    voyage = after(voyage, day_of(puzzle))
     if is_too_hard and voyage.days.last() is some(day) {
       expect day.novelty.moves.size == 1 and wrong_guesses(day.dinner.beats) == patience
     }
