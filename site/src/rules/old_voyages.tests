@@ -1,14 +1,11 @@
 // A save is replayed, so an old voyage has to go just as it did. The first digest here was taken
 // before there were prawns, and the second before there were souvenirs.
 import codec
-import random
 import sha256
 import ./attempt { Attempt }
+import ./keepers { Keeper }
 import ./mind { Lesson }
-import ./pieces { latches }
-import ./samples { gentle_puzzle, random_puzzle }
 import ./puzzle { Puzzle }
-import ./ship { gates, mischief_places }
 import ./trials { Trial }
 import ./voyage { Voyage }
 
@@ -36,23 +33,9 @@ fn transcript(attempt: Attempt) -> Text {
 test "two hundred voyages with no prawn have the dinners, nights and endings that they had" {
   var record = ""
   var endings = List<Text>()
+  keeper = Keeper { dinners: :mostly_gentle, spares: :on_any_gate(0.3) }
   for seed in 0..200 {
-    var rng = random.new(seed)
-    var voyage = Voyage(seed)
-    while voyage.phase == :building {
-      if rng.chance(0.3) {
-        _ = voyage.obey(:fit(gates[rng.below(4)], latches[rng.below(4)]))
-      }
-
-      puzzle = if rng.chance(0.1) {
-        random_puzzle(edit rng)
-      } else {
-        gentle_puzzle(voyage.mind.known, edit rng)
-      }
-
-      expect voyage.obey(:serve(puzzle)) and voyage.obey(:lights_out) and voyage.obey(:next_day)
-    }
-
+    (_, voyage) = keeper.sail(seed)
     for day in voyage.days {
       record.add("{day.mood.name} {transcript(day.dinner)}")
       for visit in day.visits {
@@ -85,28 +68,23 @@ fn forecast(voyage: Voyage, puzzle: Puzzle) -> Text {
 test "a hundred voyages with prawns have the forecasts, dinners, trials and nights that they had" {
   var record = ""
   var prawns_spent = 0
+  keeper = Keeper {
+    dinners: :mostly_gentle_of_two,
+    spares: :on_any_gate(0.3),
+    prawns: :every_evening,
+  }
+
   for seed in 0..100 {
-    var rng = random.new(seed)
-    var voyage = Voyage(seed)
-    while voyage.phase == :building {
-      if rng.chance(0.3) {
-        _ = voyage.obey(:fit(gates[rng.below(4)], latches[rng.below(4)]))
-      }
+    (days, voyage) = keeper.sail(seed)
+    for index, played in days {
+      for idea in played.ideas { record.add(forecast(played.at_bench, idea)) }
+      if played.at_bedtime.hiding_place is not none { prawns_spent += 1 }
 
-      ideas = [gentle_puzzle(voyage.mind.known, edit rng), random_puzzle(edit rng)]
-      for idea in ideas { record.add(forecast(voyage, idea)) }
-      expect voyage.obey(:serve(ideas[if rng.chance(0.1) { 1 } else { 0 }]))
-      if voyage.obey(:hide_prawn(mischief_places[rng.below(mischief_places.size)])) {
-        prawns_spent += 1
-      }
-
-      expect voyage.obey(:lights_out)
-
-      day = voyage.days[voyage.days.size - 1]
-      record.add("{day.mood.name} {voyage.spirits} {voyage.prawns} {transcript(day.dinner)}")
-      for trial in Trial.all { record.add("{voyage.standing(trial).name} ") }
+      morning = played.next_morning
+      day = morning.days[index]
+      record.add("{day.mood.name} {morning.spirits} {morning.prawns} {transcript(day.dinner)}")
+      for trial in Trial.all { record.add("{morning.standing(trial).name} ") }
       for visit in day.visits { record.add("{visit.place.name} {transcript(visit.attempt)}") }
-      expect voyage.obey(:next_day)
     }
 
     :over(ending) = voyage.phase else panic("it never ended")

@@ -1,7 +1,7 @@
-import random
+import ./keepers { Keeper }
 import ./night { Visit, fate }
-import ./pieces { Move, latches }
-import ./samples { after, dine, gentle_puzzle, puzzle_named }
+import ./pieces { Move }
+import ./samples { after, dine, puzzle_named }
 import ./ship { Place, gates, mischief_places }
 import ./voyage { Voyage }
 
@@ -80,7 +80,8 @@ test "the next evening starts with no place chosen, though there's another prawn
   expect voyage.hiding_place is none and after(voyage, [:lights_out]).prawns == 1
 }
 
-// This follows the ticket's words, with the same evening's night without a prawn as its model.
+// This follows the words of "How to play", with the same evening's night without a prawn as its
+// model.
 fn expect_night_as_told(evening: Voyage, hiding_place: Place) {
   plain = last_night(after(evening, [:lights_out]))
   steered = last_night(after(evening, [:hide_prawn(hiding_place), :lights_out]))
@@ -98,25 +99,12 @@ fn expect_night_as_told(evening: Voyage, hiding_place: Place) {
 }
 
 test "on any voyage, a night goes as it would have until Inkling can smell the prawn" (seed: u16) {
-  var rng = random.new(seed)
-  var voyage = Voyage(seed)
-  while voyage.phase == :building {
-    if rng.chance(0.2) {
-      _ = voyage.obey(:fit(gates[rng.below(4)], latches[rng.below(4)]))
+  keeper = Keeper { dinners: :for_trials, spares: :on_any_gate(0.2), prawns: :some_evenings }
+  (days, voyage) = keeper.sail(seed)
+  for day in days {
+    for place in mischief_places {
+      if day.at_verdict.can_hide_prawn(place) { expect_night_as_told(day.at_verdict, place) }
     }
-
-    // This keeper goes for a trial whenever there's one within reach.
-    ideas = List.filled_by(8, _ => gentle_puzzle(voyage.mind.known, edit rng))
-    dinner = ideas.first_where(idea => not voyage.would_pass(idea).is_empty()) else ideas[0]
-    expect voyage.obey(:serve(dinner))
-
-    places = mischief_places.filter(place => voyage.can_hide_prawn(place))
-    for place in places { expect_night_as_told(voyage, place) }
-    if not places.is_empty() and rng.chance(0.3) {
-      expect voyage.obey(:hide_prawn(places[rng.below(places.size)]))
-    }
-
-    expect voyage.obey(:lights_out) and voyage.obey(:next_day)
   }
 
   expect voyage.prawns + voyage.days.count(day => day.hiding_place is not none)

@@ -1,9 +1,9 @@
-import random
 import ./attempt { tackle }
+import ./keepers { Keeper }
 import ./mind { Mind }
-import ./pieces { Move, latches }
-import ./samples { after, dine, gentle_puzzle, night, puzzle_named }
-import ./ship { gates, mischief_places }
+import ./pieces { Move }
+import ./samples { after, dine, night, puzzle_named }
+import ./ship { mischief_places }
 import ./voyage { Order, Voyage }
 
 test "a raid gives a souvenir for one day, and a gate gives none" {
@@ -27,22 +27,16 @@ test "a raid for a prawn counts, and a place that held gives nothing" {
 }
 
 test "on any voyage, it has just what the night before added to its mischief" (seed: u16) {
-  var rng = random.new(seed)
-  var voyage = Voyage(seed)
+  (days, voyage) = Keeper { spares: :on_any_gate(0.3), prawns: :every_evening }.sail(seed)
   var raided = List<Place>()
-  while voyage.phase == :building {
-    if rng.chance(0.3) {
-      _ = voyage.obey(:fit(gates[rng.below(4)], latches[rng.below(4)]))
+  for day in days {
+    for stage in [day.at_bench, day.at_verdict, day.at_bedtime] {
+      expect stage.souvenirs().map(souvenir => souvenir.place) == raided
     }
 
-    expect voyage.souvenirs().map(souvenir => souvenir.place) == raided
-    expect voyage.obey(:serve(gentle_puzzle(voyage.mind.known, edit rng)))
-    _ = voyage.obey(:hide_prawn(mischief_places[rng.below(mischief_places.size)]))
-    expect voyage.souvenirs().map(souvenir => souvenir.place) == raided
-
-    earlier = voyage.found().size
-    expect voyage.obey(:lights_out) and voyage.souvenirs().is_empty() and voyage.obey(:next_day)
-    raided = voyage.found()[earlier..].filter(place => mischief_places.has(place))
+    expect day.next_morning.souvenirs().is_empty()
+    earlier = day.at_bedtime.found().size
+    raided = day.next_morning.found()[earlier..].filter(place => mischief_places.has(place))
   }
 
   expect voyage.souvenirs().is_empty()

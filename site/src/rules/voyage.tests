@@ -1,7 +1,7 @@
-import random
+import ./keepers { Keeper }
 import ./pieces { Vessel }
 import ./puzzle { Layer }
-import ./samples { after, day_of, five_star_orders, gentle_puzzle, orders_for, random_puzzle }
+import ./samples { after, day_of, five_star_orders, orders_for }
 
 fn nest(vessels: [Vessel]) -> Puzzle { Puzzle { layers: vessels.map(vessel => Layer { vessel }) } }
 
@@ -39,9 +39,7 @@ test "the same flask every day ends the voyage in five" {
 }
 
 test "any voyage comes to an end, and a dinner scores just the moves that it taught" (seed: u8) {
-  var rng = random.new(seed)
-  var voyage = Voyage(seed)
-  while voyage.phase == :building { voyage = after(voyage, day_of(random_puzzle(edit rng))) }
+  (_, voyage) = Keeper { dinners: :wild }.sail(seed)
   expect voyage.phase is :over(_)
   for day in voyage.days {
     expect not day.visits.is_empty()
@@ -52,15 +50,12 @@ test "any voyage comes to an end, and a dinner scores just the moves that it tau
 }
 
 test "a dinner that's too hard has one new move, and takes all of the day's patience" (seed: u16) {
-  var rng = random.new(seed)
-  var voyage = Voyage(seed)
-  while voyage.phase == :building {
-    puzzle = gentle_puzzle(voyage.mind.known, edit rng)
-    is_too_hard = voyage.warnings(puzzle).has(:too_hard_today)
-    patience = voyage.patience()
-    voyage = after(voyage, day_of(puzzle))
-    if is_too_hard and voyage.days.last() is some(day) {
-      expect day.novelty.moves.size == 1 and wrong_guesses(day.dinner.beats) == patience
+  (days, voyage) = Keeper { dinners: :gentle }.sail(seed)
+  for index, played in days {
+    if played.at_bench.warnings(played.dinner).has(:too_hard_today) {
+      day = voyage.days[index]
+      expect day.novelty.moves.size == 1
+      expect wrong_guesses(day.dinner.beats) == played.at_bench.patience()
     }
   }
 }
