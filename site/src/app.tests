@@ -1,5 +1,6 @@
 import test_tabs { css, open_tab, wait }
-import ./playing { build, fasten, follow_the_marks, live_a_day, serve_and_sleep, set_sail }
+import ./playing { build, fasten, follow_the_marks, live_a_day, resume, serve_and_sleep, set_sail }
+import ./rules/samples { ten_days_on_seed_one }
 
 with test_tabs
 
@@ -16,12 +17,7 @@ test "a keeper who never changes the puzzle loses the octopus, and can sail agai
 
 test "a spare latch in the nick of time gets the octopus to port" {
   set_time_limit(120s)
-
-  // By now it's a night away from solving the scupper's padlock.
-  tab = set_sail(dinners: [
-    "box flask", "jar", "tube", "box+hook", "flask+hook jar+hook", "tube+hook box jar",
-    "box+clip", "flask+clip flask tube+clip", "jar+clip jar box", "tube tube flask box",
-  ])
+  tab = resume(1, ten_days_on_seed_one())
   tab.click("Add a latch to the tank lid")
   tab.click("Fit a knot")
   build(tab, ["screw jar", "flap tube", "sliding box", "sliding box"])

@@ -1,12 +1,12 @@
 import test_tabs { BrowserTab, css }
 import ./playing { follow_the_marks, live_a_day, save_text, set_sail }
-import ./rules/samples { five_star_orders, orders_for }
+import ./rules/samples { five_star_orders, orders_for, ten_days_on_seed_one }
 
 with test_tabs
 
 fn score(tab: BrowserTab) -> List<Text> { tab.texts(css(".score strong, .score p")) }
 
-// Goes to the last morning of the ticket's voyage, with its prawns or without.
+// Goes to the last morning of the five-star voyage, with its prawns or without.
 fn near_the_end(tab: BrowserTab, has_prawns: Bool) {
   orders = five_star_orders(has_prawns)
   tab.store(:local, "voyage", save_text(7, orders[..orders.size - 1]))
@@ -60,10 +60,7 @@ test "a damaged best counts as none, and the best lasts the visit when nothing c
 
 // A win with one trial passed, made of just the orders that there were before the trials.
 fn old_win() -> Text {
-  orders = orders_for([
-    "box flask", "jar", "tube", "box+hook", "flask+hook jar+hook", "tube+hook box jar",
-    "box+clip", "flask+clip flask tube+clip", "jar+clip jar box", "tube tube flask box",
-  ])
+  orders = ten_days_on_seed_one()
     + [:fit(:tank_lid, :knot)]
     + orders_for(["box box tube jar", "jar+clip tube+clip jar flask"])
   save_text(1, orders)

@@ -6,6 +6,11 @@ import ./rules/samples { orders_for }
 
 with test_tabs
 
+pub fn saved_voyage(tab: BrowserTab) -> Voyage {
+  saved = json.decode<Save>(tab.stored(:local, "voyage") else "")
+  Voyage(saved.seed, orders: saved.orders)
+}
+
 fn route(tab: BrowserTab) -> List<Text> { tab.texts(css(".route .need")) }
 
 test "a reload before the first dinner keeps the ship that the puzzle was built for" {

@@ -58,7 +58,7 @@ pub fn hide_prawn(tab: BrowserTab, place: Str) {
   tab.click(css("[role=option]", showing: place))
 }
 
-// The start of day 3 on seed 7, with both spares and the knot trial's prawn in hand.
+// The start of day 3 on seed 7. The keeper has both spares and a prawn, and Inkling has the pen.
 pub fn day_three() -> BrowserTab { set_sail(dinners: ["box", "box+knot"], seed: 7) }
 
 // That day's verdict, after a plain tube.
@@ -71,6 +71,16 @@ pub fn evening_with_a_prawn() -> BrowserTab {
 
 pub fn follow_the_marks(tab: BrowserTab) {
   while tab.is_visible("Follow the marks") { tab.click("Follow the marks") }
+}
+
+// Turns out the lights and follows the marks, and returns the places that they led to. The keeper
+// has taken back any souvenirs by then, so every night checks that none is drawn.
+pub fn pass_the_night(tab: BrowserTab) -> List<Text> {
+  tab.click("Turn out the lights")
+  expect tab.count(css(".souvenir")) == 0
+  follow_the_marks(tab)
+  expect tab.count(css(".souvenir")) == 0
+  tab.texts(css(".clues h3"))
 }
 
 pub fn live_a_day(tab: BrowserTab) {

@@ -2,7 +2,8 @@
 import test_tabs { BrowserTab, css, wait }
 import ./art/point { Point }
 import ./playing {
-  build, evening_with_a_prawn, fasten, follow_the_marks, hide_prawn, save_text, serve, set_sail,
+  build, day_three, evening_with_a_prawn, fasten, hide_prawn, pass_the_night, resume, serve,
+  set_sail,
 }
 import ./rules/samples { orders_for, puzzle_named }
 
@@ -10,15 +11,12 @@ with test_tabs
 
 const pen_line = "Inkling has a pen from the ink bottle."
 
-fn day_with_the_pen() -> BrowserTab { set_sail(dinners: ["box", "box+knot"], seed: 7) }
-
 // Day 5, with the knob and the scrap of chart.
 const four_days: List<Str> = ["box", "box+knot", "tube", "box"]
 
 // Stops at the first step of this dinner.
 fn watch(earlier: [Str], dinner: Str) -> BrowserTab {
-  tab = set_sail(seed: 7)
-  tab.store(:local, "voyage", save_text(7, orders_for(earlier) + [:serve(puzzle_named(dinner))]))
+  tab = resume(7, orders_for(earlier) + [:serve(puzzle_named(dinner))])
   tab.click("Pause")
   tab
 }
@@ -59,17 +57,6 @@ fn drawn_in(tab: BrowserTab, name: Str) -> List<Int> {
 
 fn line(tab: BrowserTab) -> List<Text> { tab.texts(css(".boast")) }
 
-// Turns out the lights and starts the next day, and returns the places on the trail.
-fn pass_the_night(tab: BrowserTab) -> List<Text> {
-  tab.click("Turn out the lights")
-  expect tab.count(css(".souvenir")) == 0
-  follow_the_marks(tab)
-  expect tab.count(css(".souvenir")) == 0
-  places = tab.texts(css(".clues h3"))
-  tab.click(css(".onward"))
-  places
-}
-
 fn expect_none(tab: BrowserTab) {
   expect line(tab).is_empty() and tab.count(css(".souvenir")) == 0
 }
@@ -81,10 +68,12 @@ test "the first souvenir comes on the day after the first raid, and not after a 
   build(tab, ["sliding box"])
   serve(tab)
   expect pass_the_night(tab) == ["Tank lid"]
+  tab.click(css(".onward"))
   expect_none(tab)
   fasten(tab, "Upper", 1, "Knot")
   serve(tab)
   expect pass_the_night(tab) == ["Tank lid", "Ink bottle"]
+  tab.click(css(".onward"))
   expect line(tab) == [pen_line] and drawn_in(tab, "pen") == [8]
 }
 
@@ -92,11 +81,13 @@ test "the pen is taken back, and a later night's two raids give two souvenirs" {
   set_time_limit(120s)
   tab = evening_with_a_prawn()
   expect pass_the_night(tab) == ["Tank lid", "Air vent"]
+  tab.click(css(".onward"))
   expect_none(tab)
   build(tab, ["sliding box"])
   serve(tab)
   expect tab.is_visible("Inkling is bored")
   expect pass_the_night(tab) == ["Tank lid", "Radio cabinet", "Chart tube"]
+  tab.click(css(".onward"))
   expect line(tab)
     == ["Inkling has a knob from the radio cabinet and a scrap of chart from the chart tube."]
   expect drawn_in(tab, "knob") == [8] and drawn_in(tab, "chart") == [7]
@@ -107,6 +98,7 @@ test "a raid for a prawn gives a souvenir" {
   tab = evening_with_a_prawn()
   hide_prawn(tab, "Radio cabinet")
   expect pass_the_night(tab) == ["Tank lid", "Radio cabinet"]
+  tab.click(css(".onward"))
   expect line(tab) == ["Inkling has a knob from the radio cabinet."]
   expect drawn_in(tab, "knob") == [8] and tab.count(css(".is-pen")) == 0
 }
@@ -116,11 +108,12 @@ test "a place that held gives none, prawn or no prawn" {
   tab = evening_with_a_prawn()
   hide_prawn(tab, "Biscuit jar")
   expect pass_the_night(tab) == ["Tank lid", "Biscuit jar"]
+  tab.click(css(".onward"))
   expect_none(tab)
 }
 
 test "a new voyage starts with no souvenir" {
-  tab = day_with_the_pen()
+  tab = day_three()
   expect line(tab) == [pen_line]
   tab.click("New voyage")
   tab.click("Start over")
@@ -129,7 +122,7 @@ test "a new voyage starts with no souvenir" {
 
 test "arm 8 holds the pen all through dinner, after a reload, and when that's watched again" {
   set_time_limit(120s)
-  tab = day_with_the_pen()
+  tab = day_three()
   build(tab, ["flap tube"])
   tab.click("Lower it into the tank")
   expect line(tab).is_empty() and tab.count(css(".arms li:nth-child(8) .is-pen")) == 1
@@ -158,7 +151,7 @@ test "two souvenirs stay in arms 8 and 7 through a short dinner, and are worth n
 
 test "it keeps the pen through a sulk, and has just that night's souvenir the next day" {
   set_time_limit(120s)
-  tab = day_with_the_pen()
+  tab = day_three()
   build(tab, ["screw jar"])
   fasten(tab, "Upper", 1, "Padlock")
   tab.type("The key is", "in vessel 1, the screw jar")
@@ -168,6 +161,7 @@ test "it keeps the pen through a sulk, and has just that night's souvenir the ne
   expect tab.is_visible("Inkling is sulking") and tab.is_visible("Spirits 38")
   expect drawn_in(tab, "pen") == [8]
   expect pass_the_night(tab) == ["Tank lid", "Radio cabinet", "Air vent"]
+  tab.click(css(".onward"))
   expect line(tab) == ["Inkling has a knob from the radio cabinet."]
 }
 

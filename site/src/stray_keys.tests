@@ -1,9 +1,9 @@
 // A press of Enter or Space that's late, or one too many, never costs a move.
-import json { Json }
 import test_tabs { BrowserTab, css, wait }
+import ./game { saved_voyage }
 import ./playing { build, day_three, evening_with_a_prawn, fasten, live_a_day, save_text, set_sail }
 import ./rules/samples { orders_for }
-import ./rules/voyage { Order, Voyage }
+import ./rules/voyage { Order }
 
 with test_tabs
 
@@ -61,14 +61,6 @@ test "one Enter too many on the trail leaves the last clue to be read" {
   expect tab.is_focused("Start day 4")
   tab.press("enter")
   expect tab.is_visible("Day 4 of 12")
-}
-
-data Save { seed: Int, orders: List<Order> = [] }
-Save is Json
-
-fn saved_voyage(tab: BrowserTab) -> Voyage {
-  save = json.decode<Save>(tab.stored(:local, "voyage") else "")
-  Voyage(save.seed, orders: save.orders)
 }
 
 // The first press is the keeper's choice. Wherever the page then puts the focus, at once or when a

@@ -6,7 +6,7 @@ with test_tabs
 
 fn middle(box: BoundingBox) -> Point { Point(box.x + box.width / 2.0, box.y + box.height / 2.0) }
 
-fn is_inside(box: BoundingBox, outer: BoundingBox) -> Bool {
+fn has_middle_in(box: BoundingBox, outer: BoundingBox) -> Bool {
   spot = middle(box)
   outer.x < spot.x < outer.x + outer.width and outer.y < spot.y < outer.y + outer.height
 }
@@ -34,7 +34,7 @@ test "each vessel, each latch and the key is drawn where the keeper put it" {
   fasten(tab, "Lower", 1, "Hook")
   box = tab.bounding_box(css(".puzzle .is-box .glass"))
   flask = tab.bounding_box(css(".puzzle .is-flask .glass"))
-  expect flask.width < box.width and is_inside(flask, box)
+  expect flask.width < box.width and has_middle_in(flask, box)
 
   // A latch sits at its own vessel's mouth, above or below the cover.
   for (latch, vessel, is_upper) in [
@@ -47,7 +47,7 @@ test "each vessel, each latch and the key is drawn where the keeper put it" {
   }
 
   key = tab.bounding_box(css(".puzzle .key"))
-  expect is_inside(key, box) and not is_inside(key, flask)
+  expect has_middle_in(key, box) and not has_middle_in(key, flask)
 }
 
 test "the key and the crab are each drawn once, at the tip of the arm that has them" {
@@ -58,12 +58,12 @@ test "the key and the crab are each drawn once, at the tip of the arm that has t
   flask = tab.bounding_box(css(".puzzle .is-flask .glass"))
   tab.click("Lower it into the tank")
   step_until(tab, "picks up the key")
-  expect is_inside(tab.bounding_box(css(".tank .key")), key)
+  expect has_middle_in(tab.bounding_box(css(".tank .key")), key)
   step_until(tab, "it works!")
-  expect is_inside(tab.bounding_box(css(".tank .key")), padlock)
+  expect has_middle_in(tab.bounding_box(css(".tank .key")), padlock)
   expect tab.count(css(".taken")) == 0 and tab.count(css(".caught")) == 0
   step_until(tab, "takes the crab")
-  expect is_inside(tab.bounding_box(css(".caught")), flask)
+  expect has_middle_in(tab.bounding_box(css(".caught")), flask)
   expect tab.count(css(".puzzle:has(.taken)")) == 1
 }
 

@@ -1,6 +1,6 @@
 import test_tabs { BrowserTab, css }
 import ../playing {
-  build, evening_with_a_prawn, fasten, follow_the_marks, hide_prawn, live_a_day, serve,
+  build, day_three, evening_with_a_prawn, fasten, follow_the_marks, hide_prawn, live_a_day, serve,
   serve_and_sleep, set_sail,
 }
 
@@ -112,7 +112,7 @@ test "the picture shows where the prawn was, and only the trail's end tells what
 }
 
 test "a prawn can teach it a move" {
-  tab = set_sail(dinners: ["box", "box+knot"], seed: 7)
+  tab = day_three()
   build(tab, ["sliding box"])
   fasten(tab, "Upper", 1, "Knot")
   serve(tab)

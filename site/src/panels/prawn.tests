@@ -1,6 +1,7 @@
 import test_tabs { BrowserTab, css, open_tab }
 import ../playing {
-  build, evening_with_a_prawn, fasten, follow_the_marks, hide_prawn, save_text, serve, set_sail,
+  build, evening_with_a_prawn, fasten, follow_the_marks, hide_prawn, pass_the_night, save_text,
+  serve, set_sail,
 }
 import ../rules/samples { day_of, orders_for, puzzle_named }
 import ../rules/ship { Place }
@@ -10,18 +11,12 @@ with test_tabs
 
 fn choice(tab: BrowserTab) -> List<Text> { tab.texts(css(".prawn-picker > button")) }
 
-fn night(tab: BrowserTab) -> List<Text> {
-  tab.click("Turn out the lights")
-  follow_the_marks(tab)
-  tab.texts(css(".clues h3"))
-}
-
 test "there's a choice only after the verdict, and only with a prawn in hand" {
   tab = set_sail(seed: 7)
   build(tab, ["sliding box"])
   serve(tab)
   expect choice(tab).is_empty()
-  _ = night(tab)
+  _ = pass_the_night(tab)
   tab.click("Start day 2")
   fasten(tab, "Upper", 1, "Knot")
   tab.click("Lower it into the tank")
@@ -64,7 +59,7 @@ test "choosing a place and then none keeps the prawn" {
   tab = evening_with_a_prawn()
   hide_prawn(tab, "Radio cabinet")
   hide_prawn(tab, "Not tonight")
-  expect night(tab) == ["Tank lid", "Air vent"] and tab.is_visible("1 prawn in hand")
+  expect pass_the_night(tab) == ["Tank lid", "Air vent"] and tab.is_visible("1 prawn in hand")
 }
 
 test "the choice outlasts a replay and a reload, which still give nothing away" {
@@ -90,7 +85,7 @@ test "a second tab shows the choice, and doesn't start the dinner again" {
   hide_prawn(first, "Radio cabinet")
   expect choice(second) == ["Radio cabinet"]
   hide_prawn(second, "Biscuit jar")
-  expect night(first) == ["Tank lid", "Biscuit jar"]
+  expect pass_the_night(first) == ["Tank lid", "Biscuit jar"]
   expect second.is_visible("Follow the marks") and second.count(css(".clues li")) == 0
 }
 

@@ -121,3 +121,11 @@ pub fn five_star_days(count: Int) -> List<Order> {
 
   orders
 }
+
+// After these days on seed 1, Inkling is a night away from solving the scupper's padlock.
+pub fn ten_days_on_seed_one() -> List<Order> {
+  orders_for([
+    "box flask", "jar", "tube", "box+hook", "flask+hook jar+hook", "tube+hook box jar",
+    "box+clip", "flask+clip flask tube+clip", "jar+clip jar box", "tube tube flask box",
+  ])
+}
