@@ -100,18 +100,6 @@ test "a double click serves one dinner, and skips nothing" {
   expect tab.is_visible("Follow the marks") and tab.is_visible("Spirits 60")
 }
 
-test "a whole day fits a phone" {
-  set_time_limit(120s)
-  tab = set_sail()
-  tab.resize(360, 700)
-  tab.click("Wrap it in a screw jar")
-  fasten(tab, "Upper", 1, "Padlock")
-  for button in ["Log", "Lower it into the tank", "Skip to the end", "Turn out the lights"] {
-    tab.click(button)
-    expect not tab.overflows_horizontally(css("html"))
-  }
-}
-
 test "clicking about at random breaks nothing" {
   set_time_limit(120s)
   set_sail(dinners: ["box flask", "jar+clip"]).run_random_steps(60)

@@ -1,6 +1,7 @@
 import test_tabs { BrowserTab, css }
 import ./playing { follow_the_marks, live_a_day, save_text, set_sail }
 import ./rules/samples { five_star_orders, orders_for, ten_days_on_seed_one }
+import ./screens/measuring { scroll_to_top }
 
 with test_tabs
 
@@ -91,7 +92,7 @@ test "the second half of a double click doesn't skip the stars" {
 
   // At this size, "Sail again" appears just where the last button was.
   tab.resize(1280, 660)
-  tab.scroll_by(css(".page"), 0.0, -5000.0)
+  scroll_to_top(tab)
   pressed = tab.bounding_box("See how it ends")
   tab.double_click("See how it ends")
   expect tab.is_visible("5 stars") and tab.bounding_box("Sail again").overlaps(pressed)

@@ -1,7 +1,7 @@
 // Steps that the page tests share.
 import json
 import random
-import test_tabs { BoundingBox, BrowserTab, css, open_tab }
+import test_tabs { BrowserTab, css, open_tab }
 import ./rules/draft { Draft, Row }
 import ./rules/puzzle { Puzzle }
 import ./rules/samples { orders_for, random_puzzle }
@@ -41,6 +41,14 @@ pub fn put_on_bench(tab: BrowserTab, puzzle: Puzzle) {
 pub fn fasten(tab: BrowserTab, side: Str, vessel: Int, latch: Str) {
   tab.click("{side} latch of vessel {vessel}")
   tab.click(latch)
+}
+
+// A voyage on seed 7 with one latched vessel on the bench. Any key is on the sand.
+pub fn consider(vessel: Str, latch: Str, dinners: [Str] = []) -> BrowserTab {
+  tab = set_sail(dinners: dinners, seed: 7)
+  build(tab, [vessel])
+  fasten(tab, "Upper", 1, latch)
+  tab
 }
 
 pub fn serve_and_sleep(tab: BrowserTab) {
@@ -87,11 +95,4 @@ pub fn live_a_day(tab: BrowserTab) {
   serve_and_sleep(tab)
   follow_the_marks(tab)
   tab.click(css(".onward"))
-}
-
-pub fn is_inside(inner: BoundingBox, outer: BoundingBox) -> Bool {
-  outer.x <= inner.x
-    and inner.x + inner.width <= outer.x + outer.width
-    and outer.y <= inner.y
-    and inner.y + inner.height <= outer.y + outer.height
 }

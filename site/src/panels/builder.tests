@@ -1,5 +1,5 @@
-import test_tabs { BrowserTab, css, open_tab }
-import ../playing { build, day_three, fasten, is_inside, set_sail }
+import test_tabs { css }
+import ../playing { build, day_three, fasten, set_sail }
 
 with test_tabs
 
@@ -86,15 +86,6 @@ test "a half-built puzzle survives a reload" {
     == "Inkling’s tank, with a crab in a plugged flask with a hook, in a sliding box, in a flap tube"
 }
 
-test "on a phone, a latch that has the keyboard's focus isn't hidden by the button" {
-  tab = set_sail()
-  tab.click("Wrap it in a screw jar")
-  tab.resize(390, 800)
-  tab.focus("How to play")
-  while not tab.is_focused("Upper latch of vessel 3") { tab.press("tab") }
-  expect not tab.bounding_box(css(":focus")).overlaps(tab.bounding_box("Lower it into the tank"))
-}
-
 test "the key stays put if its vessel has been removed in another tab" {
   tab = set_sail()
   fasten(tab, "Upper", 1, "Padlock")
@@ -109,29 +100,4 @@ test "a vessel can be added whatever the ids in the saved workbench" {
   tab.store(:local, "bench", `{"rows": [{"id": 9223372036854775807, "layer": {"vessel": "box"}}]}`)
   tab.click("Wrap it in a screw jar")
   expect tab.texts(css(".layer strong")) == ["Screw jar", "Sliding box"]
-}
-
-fn expect_crosses_on_the_bench(tab: BrowserTab, count: Int) {
-  bench = tab.bounding_box(css(".panel"))
-  for vessel in 1..=count {
-    expect is_inside(tab.bounding_box("Remove vessel {vessel}"), bench)
-  }
-
-  expect not tab.overflows_horizontally(css("html"))
-}
-
-test "at 320 wide, the crosses that remove a vessel are on the workbench" {
-  set_time_limit(120s)
-  tab = open_tab("/")
-  tab.set_frame_rate(2)
-  tab.resize(320, 640)
-  expect_crosses_on_the_bench(tab, 2)
-  for vessel in ["screw jar", "flap tube"] { tab.click("Wrap it in a {vessel}") }
-  expect_crosses_on_the_bench(tab, 4)
-  for vessel in 1..=4 {
-    fasten(tab, "Upper", vessel, "Padlock")
-    fasten(tab, "Lower", vessel, "Knot")
-  }
-
-  expect_crosses_on_the_bench(tab, 4)
 }

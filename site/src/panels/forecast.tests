@@ -1,15 +1,7 @@
 import test_tabs { BrowserTab, css }
-import ../playing { build, fasten, set_sail }
+import ../playing { build, consider, fasten, set_sail }
 
 with test_tabs
-
-// A voyage with one latched vessel on the bench. Any key is on the sand.
-fn consider(vessel: Str, latch: Str, dinners: [Str] = []) -> BrowserTab {
-  tab = set_sail(dinners: dinners, seed: 7)
-  build(tab, [vessel])
-  fasten(tab, "Upper", 1, latch)
-  tab
-}
 
 // The cautions that are about getting in.
 fn warnings(tab: BrowserTab) -> List<Text> { tab.texts(css(".caution:not(.risk, .idea)")) }
@@ -72,48 +64,4 @@ test "the warning follows the workbench, and looking at it teaches Inkling nothi
     expect warnings(tab).size == (if latch == "Padlock" { 1 } else { 0 })
     expect tab.texts(css(".repertoire small")).count(text => text == "Never tried") == 7
   }
-}
-
-// Scrolls down to the button that serves the dinner. For as long as that's near the foot of the
-// screen, each warning has to be on the screen too, and clear of it.
-fn expect_warnings_beside_button(tab: BrowserTab, width: Int, height: Int, count: Int) {
-  tab.resize(width, height)
-  tab.scroll_by(css("h1"), 0.0, -5000.0)
-  var sightings = 0
-  for _ in 0..40 {
-    button = tab.bounding_box("Lower it into the tank")
-    if button.y < F64(height) {
-      cautions = tab.bounding_boxes(css(".caution:not(.risk, .idea)"))
-      expect cautions.size == count
-      expect cautions.all(caution => caution.y >= 0.0 and caution.y + caution.height <= button.y)
-      sightings += 1
-      if button.y < F64(height) - 100.0 { break }
-    }
-
-    tab.scroll_by(css(".page"), 0.0, 60.0)
-  }
-
-  expect sightings > 1
-}
-
-test "on a phone, the button that serves a dinner is never in sight before its warning" {
-  set_time_limit(120s)
-  expect_warnings_beside_button(consider("plugged flask", "Padlock"), 390, 800, 1)
-}
-
-test "both warnings of a long puzzle stay with the button, on any small screen" {
-  set_time_limit(120s)
-  tab = consider("plugged flask", "Padlock")
-  tab.type("The key is", "in vessel 1, the plugged flask")
-  for vessel in ["sliding box", "screw jar", "flap tube"] { tab.click("Wrap it in a {vessel}") }
-  for (width, height) in [(360, 640), (800, 360), (1280, 480)] {
-    expect_warnings_beside_button(tab, width, height, 2)
-  }
-}
-
-test "a phone doesn't offer the first dinner without saying that it teaches the tank lid" {
-  tab = set_sail()
-  tab.resize(390, 800)
-  risk = tab.bounding_box(css(".risk", text: "What this teaches also works on the tank lid."))
-  expect risk.y + risk.height <= tab.bounding_box("Lower it into the tank").y
 }

@@ -1,9 +1,10 @@
 // On a phone that's on its side, the picture and the words about it are on the screen together.
 import random
 import test_tabs { BoundingBox, BrowserTab, becomes_true, css, wait }
-import ./playing {
-  build, day_three, evening_with_a_prawn, fill_bench, follow_the_marks, hide_prawn, is_inside,
+import ../playing {
+  build, day_three, evening_with_a_prawn, fill_bench, follow_the_marks, hide_prawn,
 }
+import ./measuring { is_inside, scroll_to_top }
 
 with test_tabs
 
@@ -33,7 +34,7 @@ test "a tube's dinner, its verdict and its morning need no scrolling" {
 }
 
 fn reload_from_the_top(tab: BrowserTab) {
-  tab.scroll_by(css(".page"), 0.0, -5000.0)
+  scroll_to_top(tab)
   tab.reload()
   wait(500ms)  // For the first frame.
 }
