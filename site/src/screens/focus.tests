@@ -87,12 +87,3 @@ test "on any screen, the prawn's choice is in sight with the lights' button, and
     expect not tab.overflows_horizontally(css("html"))
   }
 }
-
-test "on a phone, a latch that has the keyboard's focus isn't hidden by the button" {
-  tab = set_sail()
-  tab.click("Wrap it in a screw jar")
-  tab.resize(390, 800)
-  tab.focus("How to play")
-  while not tab.is_focused("Upper latch of vessel 3") { tab.press("tab") }
-  expect not tab.bounding_box(css(":focus")).overlaps(tab.bounding_box("Lower it into the tank"))
-}

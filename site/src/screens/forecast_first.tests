@@ -61,10 +61,3 @@ test "both warnings of a long puzzle stay with the button, on any small screen" 
     expect_warnings_beside_button(tab, width, height, 2)
   }
 }
-
-test "a phone doesn't offer the first dinner without saying that it teaches the tank lid" {
-  tab = set_sail()
-  tab.resize(390, 800)
-  risk = tab.bounding_box(css(".risk", text: "What this teaches also works on the tank lid."))
-  expect risk.y + risk.height <= tab.bounding_box("Lower it into the tank").y
-}

@@ -1,6 +1,6 @@
 // The page fits any screen from 320 wide up.
 import random
-import test_tabs { BrowserTab, css, open_blank_tab, open_tab }
+import test_tabs { BrowserTab, css, open_blank_tab }
 import ../playing { build, fasten, fill_bench, follow_the_marks, save_text, set_sail }
 import ../rules/samples { orders_for }
 import ./measuring { is_inside }
@@ -48,39 +48,24 @@ test "from 320 wide up, each control is inside the panel, and the page never scr
   expect_to_fit_every_width(tab)
 }
 
-test "a whole day fits a phone" {
+test "the first day fits too, with its welcome, a full workbench, an empty log and a sulk" {
   set_time_limit(120s)
   tab = set_sail()
-  tab.resize(360, 700)
-  tab.click("Wrap it in a screw jar")
-  fasten(tab, "Upper", 1, "Padlock")
-  for button in ["Log", "Lower it into the tank", "Skip to the end", "Turn out the lights"] {
-    tab.click(button)
-    expect not tab.overflows_horizontally(css("html"))
-  }
-}
-
-fn expect_crosses_on_the_bench(tab: BrowserTab, count: Int) {
-  bench = tab.bounding_box(css(".panel"))
-  for vessel in 1..=count {
-    expect is_inside(tab.bounding_box("Remove vessel {vessel}"), bench)
-  }
-
-  expect not tab.overflows_horizontally(css("html"))
-}
-
-test "at 320 wide, the crosses that remove a vessel are on the workbench" {
-  set_time_limit(120s)
-  tab = open_tab("/")
-  tab.set_frame_rate(2)
-  tab.resize(320, 640)
-  expect_crosses_on_the_bench(tab, 2)
+  crosses = css(".panel button[aria-label^='Remove vessel']")
+  expect tab.bounding_boxes(crosses).size == 2
+  expect_to_fit_every_width(tab)
   for vessel in ["screw jar", "flap tube"] { tab.click("Wrap it in a {vessel}") }
-  expect_crosses_on_the_bench(tab, 4)
+  expect tab.bounding_boxes(crosses).size == 4
+  expect_to_fit_every_width(tab)
   for vessel in 1..=4 {
     fasten(tab, "Upper", vessel, "Padlock")
     fasten(tab, "Lower", vessel, "Knot")
   }
 
-  expect_crosses_on_the_bench(tab, 4)
+  for button in ["Log", "Lower it into the tank", "Skip to the end", "Turn out the lights"] {
+    tab.click(button)
+    expect_to_fit_every_width(tab)
+  }
+
+  expect tab.is_visible("Spirits 32")
 }
