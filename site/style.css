@@ -62,9 +62,11 @@ main {
   box-shadow: 0 0.25rem 0 0.5rem #faf3e3;
 }
 
-/* Whatever gets the focus is scrolled clear of that button. */
-.panel:has(.pinned) :not(.pinned, .pinned *) { scroll-margin-bottom: 4.5rem; }
-.panel:has(.prawn-picker) :not(.pinned, .pinned *) { scroll-margin-bottom: 8rem; }
+/* The room that the pinned controls take at the foot of the screen. Whatever gets the focus is
+   scrolled clear of it, and a dinner's steps fit above it. */
+.panel { --pinned-room: 4.5rem; }
+.panel:has(.prawn-picker) { --pinned-room: 8rem; }
+.panel:has(.pinned) :not(.pinned, .pinned *) { scroll-margin-bottom: var(--pinned-room); }
 
 /* A line in a panel about a prawn or a souvenir, with its picture. */
 .reward, .prawn-news, .boast {
@@ -94,13 +96,13 @@ main {
 /* scrolling.stet brings this mark to the top of the screen, wherever it's displayed. */
 #line-up-mark { display: none; scroll-margin-top: 0.6rem; }
 
-/* A phone on its side. The picture, which is 8 by 5, is never taller than the screen, and stays
-   beside the panel as that's scrolled. With the welcome it may be taller. */
+/* A phone on its side. The picture, whose ratio app.stet sets, is never taller than the screen,
+   and stays beside the panel as that's scrolled. With the welcome it may be taller. */
 @media (35rem <= width <= 62rem) and (height <= 30rem) {
   main {
     grid-template:
       "stage panel" "trials trials" "route route" /
-      minmax(0, calc((100svh - 1.2rem) * 1.6)) minmax(19rem, 1fr);
+      minmax(0, calc((100svh - 1.2rem) * var(--picture-ratio))) minmax(19rem, 1fr);
     column-gap: 0.6rem;
   }
   #line-up-mark { display: block; }

@@ -1,6 +1,7 @@
 // A game about building food puzzles for an octopus that remembers how it opened them.
 import widgets/dialog
 import widgets/tooltips
+import ./art/picture
 import ./keeper
 import ./panels/builder { Builder }
 import ./panels/dinner { Dinner }
@@ -18,7 +19,7 @@ import ./seen
 view Page() {
   <div class="page dark">
     <Masthead on.restart={keeper.start_over()}/>
-    <main>
+    <main style.--picture-ratio={picture.width / picture.height}>
       <div class="stage-area"><LineUpMark/><Stage/></div>
       <section class="panel light" tabindex="-1">
         match (seen.phase, playback.today) {

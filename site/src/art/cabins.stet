@@ -1,4 +1,5 @@
 // The ship, cut away to show the laboratory on the left, the store on the right and the deck above.
+import ./picture
 
 pub view Horizon() {
   <defs>
@@ -7,7 +8,7 @@ pub view Horizon() {
       <stop offset="1" stop-color="#ffdcb0"/>
     </linearGradient>
   </defs>
-  <rect width="960" height="96" fill="url(#dawn)"/>
+  <rect width={picture.width} height="96" fill="url(#dawn)"/>
   <circle cx="720" cy="84" r="34" fill="#fff3c9"/>
   <path
     class="line"
@@ -16,7 +17,7 @@ pub view Horizon() {
     opacity="0.6"
     d="M 70 34 h 90 M 100 24 h 36 M 800 40 h 100 M 830 30 h 40"
   />
-  <rect y="90" width="960" height="100" fill="#3589a6"/>
+  <rect y="90" width={picture.width} height="100" fill="#3589a6"/>
   <path
     class="line"
     stroke="#bfe6ee"
@@ -41,19 +42,19 @@ pub view Harbor() {
 
 pub view Cabins() {
   <Deck/>
-  <rect y="198" width="960" height="402" fill="#27404f"/>
+  <rect y="198" width={picture.width} height="402" fill="#27404f"/>
   <Laboratory/>
   <Store/>
-  <rect y="565" width="960" height="35" fill="#8d9c98"/>
+  <rect y="565" width={picture.width} height="35" fill="#8d9c98"/>
   <text x="24" y="589">"Laboratory"</text>
   <text x="880" y="589">"Store"</text>
   <text x="24" y="166">"Deck"</text>
 }
 
 view Deck() {
-  <rect y="136" width="960" height="50" fill="#f1efe6"/>
+  <rect y="136" width={picture.width} height="50" fill="#f1efe6"/>
   <path class="line" stroke="#a8472f" stroke-width="7" d="M 0 136 H 960"/>
-  <rect y="182" width="960" height="18" fill="#cfa873"/>
+  <rect y="182" width={picture.width} height="18" fill="#cfa873"/>
   <path class="line" stroke="#6f5840" stroke-width="8" d="M 440 184 V 8"/>
   <path class="line" stroke="#6f5840" stroke-width="1.5" d="M 440 12 L 190 134 M 440 12 L 530 140"/>
   <circle class="line" cx="700" cy="158" r="15" stroke="#d9d4c4" stroke-width="9"/>

@@ -5,6 +5,7 @@ import ../rules/ship { Place, Ship }
 import ./cabins { Cabins, Harbor, Horizon }
 import ./fixtures { Fixture, HiddenPrawn }
 import ./octopus { Octopus }
+import ./picture
 import ./point { Point }
 import ./pose { Activity, Pose }
 import ./trail { Trail }
@@ -23,7 +24,7 @@ pub view Cutaway(
 
   <svg
     class="cutaway"
-    viewBox="0 0 960 600"
+    viewBox={picture.view_box}
     role="img"
     aria-label="The ship’s laboratory, store and deck{@prawn_note}"
   >

@@ -4,7 +4,6 @@ import ../rules/pieces { Piece }
 import ../rules/puzzle { Part, Puzzle }
 import ./point { Point }
 
-pub const stage_width = 960.0
 const sand_level = 532.0
 
 // A vessel's outline, measured from the crab. `radius` and `opening` are half the heights of its

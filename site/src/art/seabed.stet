@@ -1,4 +1,5 @@
 // The inside of the tank, behind the octopus and its dinner.
+import ./picture
 
 pub view Seabed() {
   <defs>
@@ -12,7 +13,7 @@ pub view Seabed() {
       <stop offset="1" stop-color="#d8fff4" stop-opacity="0"/>
     </linearGradient>
   </defs>
-  <rect width="960" height="600" fill="url(#water)"/>
+  <rect width={picture.width} height={picture.height} fill="url(#water)"/>
   <path
     class="beams"
     fill="url(#sunbeam)"

@@ -5,6 +5,7 @@ import ./hardware
 import ./layout
 import ./loot
 import ./octopus { Octopus }
+import ./picture
 import ./point { Point }
 import ./pose { Activity, Pose }
 import ./puzzle_box { PuzzleBox }
@@ -21,7 +22,7 @@ pub view Tank(scene: Scene, activity: Activity, souvenirs: [Souvenir], label: St
 
   live gaze = match activity {
     :working(step) => @pose.tip(step.arm)
-    :feeling(:sulking | :bored) => Point(0, 600)
+    :feeling(:sulking | :bored) => Point(0, picture.height)
     else => @finger else layout.in_tank(scene.puzzle, Point {})
   }
 
@@ -47,12 +48,10 @@ pub view Tank(scene: Scene, activity: Activity, souvenirs: [Souvenir], label: St
 
   <svg
     class="tank"
-    viewBox="0 0 960 600"
+    viewBox={picture.view_box}
     role="img"
     aria-label={label}
-    on.pointermove={
-      @finger = Point(event.x, event.y) * (layout.stage_width / max(event.width, 1.0))
-    }
+    on.pointermove={@finger = Point(event.x, event.y) * (picture.width / max(event.width, 1.0))}
     on.pointerleave={@finger = none}
   >
     <Seabed/>

@@ -18,12 +18,11 @@ li { margin: 0; }
 .steps {
   flex: 1 1 auto;
   height: 12rem;
-  max-height: calc(100dvh - 6rem);  /* It has to fit on the screen with the pinned button. */
+  max-height: calc(100dvh - var(--pinned-room) - 1.5rem);
   overflow-y: auto;
   border-top: 1px solid #cdbf9f;
   font-size: 0.85rem;
 }
-.steps:has(~ .pinned :global(.prawn-picker)) { max-height: calc(100dvh - 9.5rem); }
 .steps li {
   display: grid;
   grid-template-columns: 2.9rem 1fr;

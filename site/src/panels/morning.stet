@@ -3,6 +3,8 @@
 import ../art/cutaway { Cutaway }
 import ../art/fixtures
 import ../art/hardware { Badge, PrawnBadge }
+import ../art/picture
+import ../art/point { Point }
 import ../keeper
 import ../playback
 import ../rules/night { Visit }
@@ -11,6 +13,8 @@ import ../seen
 import ../stories
 import ../words { capitalized }
 import ./last_words { LastWords }
+
+const pin_height = 52.0  // Above its place, in the picture's units.
 
 pub view WetMarks(visits: [Visit], hiding_place: Place?) {
   live in_sight = visits[..min(playback.position + 1, visits.size)].map(visit => visit.place)
@@ -24,8 +28,8 @@ pub view WetMarks(visits: [Visit], hiding_place: Place?) {
     hiding_place={hiding_place}
   />
   for index, place in @in_sight key index {
-    spot = fixtures.position(place)
-    <div class="pin" style.left="{spot.x / 9.6}%" style.top="{(spot.y - 52.0) / 6.0}%">
+    spot = picture.in_percent(fixtures.position(place) - Point(0, pin_height))
+    <div class="pin" style.left="{spot.x}%" style.top="{spot.y}%">
       if index < playback.inspected.size {
         <span class="number-tag" aria-hidden="true">"{index + 1}"</span>
       } else {
