@@ -2,9 +2,38 @@
 
 @palette { color: #c8492b; gray: warm }
 
-:root { --font-heading: "Iowan Old Style", "Palatino Linotype", Georgia, "DejaVu Serif", serif; }
+/* A color that two rules share has a name here. One that a single rule uses is written there, and
+   so are the colors of the drawings in art/. */
+:root {
+  --font-heading: "Iowan Old Style", "Palatino Linotype", Georgia, "DejaVu Serif", serif;
 
-html, body { background: #0a1d29; }
+  /* The dark page, and what's on it. */
+  --sea: #0a1d29;
+  --tile: #0f2b3b;
+  --tile-sheer: #0f2b3bd9;
+  --tile-control: #28506a;
+  --track: #28485a;
+  --bright-text: #ffe9cf;
+  --quiet-text: #a9c0cc;
+  --coral: #f58a5e;
+  --coral-text: #ffb499;
+  --good-news: #8fe8b4;
+
+  /* The panel, and anything else that's on paper. */
+  --paper: #faf3e3;
+  --ink: #2b2620;
+  --paper-rule: #cdbf9f;
+  --discovery: #ffe08a;
+  --wet-mark: #12688c;
+
+  /* Inkling's moods. */
+  --delighted: #ff7d8c;
+  --amused: #fba24f;
+  --bored: #b79c94;
+  --sulking: #9a84c0;
+}
+
+html, body { background: var(--sea); }
 h2 { margin: 0; font-family: var(--font-heading); font-size: 1.1rem; }
 svg { stroke-linecap: round; stroke-linejoin: round; }
 
@@ -34,8 +63,8 @@ main {
   gap: 0.6rem;
   padding: 1.1rem;
   border-radius: 1rem;
-  background: #faf3e3;
-  color: #2b2620;
+  background: var(--paper);
+  color: var(--ink);
   outline: none;
 }
 
@@ -49,7 +78,7 @@ main {
   margin: 0;
   padding: 0.6rem 0.75rem;
   border-radius: 0.75rem;
-  background: #0f2b3b;
+  background: var(--tile);
 }
 .tile h3 { margin: 0; font-size: 0.9rem; }
 
@@ -59,7 +88,7 @@ main {
   position: sticky;
   bottom: 0.6rem;
   margin-top: auto;
-  box-shadow: 0 0.25rem 0 0.5rem #faf3e3;
+  box-shadow: 0 0.25rem 0 0.5rem var(--paper);
 }
 
 /* The room that the pinned controls take at the foot of the screen. Whatever gets the focus is
@@ -82,10 +111,10 @@ main {
   font-weight: 600;
 }
 
-.mood-delighted { --mood: #ff7d8c; }
-.mood-amused { --mood: #fba24f; }
-.mood-bored { --mood: #b79c94; }
-.mood-sulking { --mood: #9a84c0; }
+.mood-delighted { --mood: var(--delighted); }
+.mood-amused { --mood: var(--amused); }
+.mood-bored { --mood: var(--bored); }
+.mood-sulking { --mood: var(--sulking); }
 
 @media (max-width: 62rem) {
   .page { padding-inline: 0.6rem; }

@@ -1,8 +1,8 @@
 /* Like a real octopus, it shows its mood in its color. */
-.octopus { --skin: #f58a5e; --shade: #b9503a; }
-.delighted { --skin: #ff7d8c; --shade: #c23e63; }
-.amused { --skin: #fba24f; --shade: #bd6428; }
-.bored { --skin: #b79c94; --shade: #786462; }
+.octopus { --skin: var(--coral); --shade: #b9503a; }
+.delighted { --skin: var(--delighted); --shade: #c23e63; }
+.amused { --skin: var(--amused); --shade: #bd6428; }
+.bored { --skin: var(--bored); --shade: #786462; }
 .sulking { --skin: #7d6a9c; --shade: #473a63; }
 
 .skin, .web, .freckle { fill: var(--skin); transition: fill 1s, stroke 1s; }

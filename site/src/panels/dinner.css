@@ -20,7 +20,7 @@ li { margin: 0; }
   height: 12rem;
   max-height: calc(100dvh - var(--pinned-room) - 1.5rem);
   overflow-y: auto;
-  border-top: 1px solid #cdbf9f;
+  border-top: 1px solid var(--paper-rule);
   font-size: 0.85rem;
 }
 .steps li {
@@ -31,9 +31,9 @@ li { margin: 0; }
 }
 .steps small { font-size: 0.65rem; letter-spacing: 0.04em; text-transform: uppercase; }
 .steps .wrong_guess { color: #6f6553; }
-.steps .discovery { border-radius: 0.4rem; background: #ffe08a; font-weight: 700; }
+.steps .discovery { border-radius: 0.4rem; background: var(--discovery); font-weight: 700; }
 
-.pinned { display: grid; gap: 0.5rem; background: #faf3e3; }
+.pinned { display: grid; gap: 0.5rem; background: var(--paper); }
 
 .thought {
   --badge-size: clamp(1.1rem, 3.2vw, 2.5rem);
@@ -47,12 +47,12 @@ li { margin: 0; }
   max-width: 57%;
   padding: 0.5em 0.9em;
   border-radius: 1.4em;
-  background: #faf3e3;
-  color: #2b2620;
+  background: var(--paper);
+  color: var(--ink);
   font: italic clamp(0.75rem, 1.6vw, 1.2rem) var(--font-heading);
 }
 
-.thought.discovery { background: #ffe08a; font-weight: 700; }
+.thought.discovery { background: var(--discovery); font-weight: 700; }
 
 .thought::before, .thought::after {
   content: "";

@@ -13,11 +13,11 @@ dd { margin: 0; font-weight: 700; }
   gap: 0.1rem;
   padding: 0.8rem;
   border-radius: 0.75rem;
-  background: #0f2b3b;
-  color: #ffe9cf;
+  background: var(--tile);
+  color: var(--bright-text);
 }
 .score strong { font-family: var(--font-heading); font-size: 1.2rem; }
-.score p { color: #a9c0cc; font-size: 0.85rem; }
+.score p { color: var(--quiet-text); font-size: 0.85rem; }
 .stars { display: flex; gap: 0.3rem; color: #4f7184; }
 .stars :global(svg) { width: 2.2rem; height: 2.2rem; }
 .earned { color: #ffc933; }

@@ -11,7 +11,7 @@
 .tally .total {
   margin-top: 0.2rem;
   padding-top: 0.35rem;
-  border-top: 1px solid #cdbf9f;
+  border-top: 1px solid var(--paper-rule);
   font-size: 1rem;
   font-weight: 700;
 }

@@ -6,8 +6,8 @@
   width: 1.4rem;
   height: 1.4rem;
   border-radius: 50%;
-  background: #12688c;
-  color: #fff;
+  background: var(--wet-mark);
+  color: white;
   font-size: 0.8rem;
   font-weight: 700;
 }
@@ -15,8 +15,8 @@
 button.number-tag {
   width: 2.2rem;
   height: 2.2rem;
-  border: 2px solid #fff;
-  background: #c8492b;
+  border: 2px solid white;
+  background: var(--primary);
   font-size: 1.2rem;
 }
 
@@ -32,19 +32,20 @@ button.number-tag {
 .clues header { display: flex; align-items: center; gap: 0.3rem; --badge-size: 1.6rem; }
 .clues h3 { flex: 1; padding-left: 0.2rem; font-size: 0.95rem; }
 .lesson { color: #a3321a; font-weight: 700; }
-.follow { min-height: 2.9rem; background: #12688c; color: #fff; font-size: 1rem; }
+.follow { min-height: 2.9rem; background: var(--wet-mark); color: white; font-size: 1rem; }
 
 /* The two spots of light are the octopus's eyes. */
 .nightfall {
+  --eye: #fff4d6;
   position: absolute;
   inset: 0;
   display: grid;
   place-items: center;
   background:
-    radial-gradient(0.6% 0.96% at 11.4% 65.3%, #fff4d6 90%, transparent),
-    radial-gradient(0.6% 0.96% at 13.2% 65.3%, #fff4d6 90%, transparent),
+    radial-gradient(0.6% 0.96% at 11.4% 65.3%, var(--eye) 90%, transparent),
+    radial-gradient(0.6% 0.96% at 13.2% 65.3%, var(--eye) 90%, transparent),
     #07142bf7;
-  color: #ffe9cf;
+  color: var(--bright-text);
   font: italic 1.8rem var(--font-heading);
   opacity: 0;
   pointer-events: none;
@@ -56,4 +57,7 @@ button.number-tag {
 }
 
 @keyframes dawn { 0%, 50% { opacity: 1; } }
-@keyframes beckon { from { box-shadow: 0 0 0 0 #c8492baa; } to { box-shadow: 0 0 0 1rem #c8492b00; } }
+@keyframes beckon {
+  from { box-shadow: 0 0 0 0 color-mix(in srgb, var(--primary) 66.7%, transparent); }
+  to { box-shadow: 0 0 0 1rem transparent; }
+}

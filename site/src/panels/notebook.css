@@ -1,7 +1,7 @@
-.notebook { min-width: 0; min-height: 16rem; --border: #28485a; }
+.notebook { min-width: 0; min-height: 16rem; --border: var(--track); }
 .notebook :global([role="tabpanel"]) { padding-top: 0.8rem; }
-.notebook :global(:is(td, th)) { background: #0f2b3b; white-space: normal; }
-p { margin: 0 0 0.7rem; color: #a9c0cc; }
+.notebook :global(:is(td, th)) { background: var(--tile); white-space: normal; }
+p { margin: 0 0 0.7rem; color: var(--quiet-text); }
 ul {
   display: grid;
   grid-template-columns: repeat(4, minmax(0, 1fr));
@@ -9,12 +9,12 @@ ul {
   margin: 0;
   padding: 0;
 }
-small { color: #a9c0cc; }
+small { color: var(--quiet-text); }
 
 .move { grid-template-columns: auto 1fr; gap: 0 0.7rem; --badge-size: 2.6rem; }
 .move > :global(svg) { grid-row: span 2; }
-.done { box-shadow: inset 0 0 0 1.5px #f58a5e; }
-.done small { color: #ffb499; }
+.done { box-shadow: inset 0 0 0 1.5px var(--coral); }
+.done small { color: var(--coral-text); }
 
 .partners {
   display: grid;

@@ -8,9 +8,9 @@ header {
 }
 li header { min-height: 1.6rem; gap: 0; }
 p { margin: 0; font-size: 0.85rem; }
-.margin { margin-right: auto; color: #8fe8b4; }
+.margin { margin-right: auto; color: var(--good-news); }
 .gone { color: #ff9f80; font-weight: 700; }
-.spares { color: #a9c0cc; }
+.spares { color: var(--quiet-text); }
 ol {
   display: grid;
   grid-template-columns: repeat(auto-fit, minmax(10.5rem, 1fr));
@@ -18,7 +18,12 @@ ol {
   margin: 0;
   padding: 0;
 }
-.spare { min-height: 1.5rem; padding: 0 0.45rem; background-color: #28506a; font-size: 0.75rem; }
+.spare {
+  min-height: 1.5rem;
+  padding: 0 0.45rem;
+  background-color: var(--tile-control);
+  font-size: 0.75rem;
+}
 
 .needs { display: flex; gap: 0.6rem; --badge-size: 2.4rem; }
 .need {
@@ -26,11 +31,11 @@ ol {
   display: grid;
   justify-items: center;
   gap: 0.1rem;
-  color: #a9c0cc;
+  color: var(--quiet-text);
   font-size: 0.75rem;
 }
-.known { color: #ffb499; }
-.known > :global(svg) { box-shadow: 0 0 0 2px #f58a5e; }
+.known { color: var(--coral-text); }
+.known > :global(svg) { box-shadow: 0 0 0 2px var(--coral); }
 
 .tick {
   position: absolute;
@@ -39,6 +44,6 @@ ol {
   display: grid;
   padding: 1px;
   border-radius: 50%;
-  background: #f58a5e;
-  color: #0a1d29;
+  background: var(--coral);
+  color: var(--sea);
 }

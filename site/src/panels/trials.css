@@ -6,7 +6,7 @@ header { display: grid; gap: 0.1rem; }
   align-items: center;
   gap: 0.4rem;
   margin: 0;
-  color: #ffb499;
+  color: var(--coral-text);
   font-size: 0.85rem;
 }
 ol {
@@ -25,10 +25,10 @@ ol {
   padding: 0.4rem 0.6rem;
 }
 .pieces { display: flex; grid-row: span 2; align-items: center; gap: 0.15rem; }
-small { display: flex; align-items: center; gap: 0.2rem; color: #a9c0cc; }
-.is-passed { box-shadow: inset 0 0 0 1.5px #8fe8b4; }
-.is-passed small { color: #8fe8b4; }
-:is(.is-missed, .is-cut_short) h3 { color: #a9c0cc; text-decoration: line-through; }
+small { display: flex; align-items: center; gap: 0.2rem; color: var(--quiet-text); }
+.is-passed { box-shadow: inset 0 0 0 1.5px var(--good-news); }
+.is-passed small { color: var(--good-news); }
+:is(.is-missed, .is-cut_short) h3 { color: var(--quiet-text); text-decoration: line-through; }
 :is(.is-missed, .is-cut_short) .pieces { opacity: 0.35; filter: grayscale(1); }
 
 @media (max-width: 75rem) {
