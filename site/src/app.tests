@@ -4,6 +4,21 @@ import ./rules/samples { ten_days_on_seed_one }
 
 with test_tabs
 
+test "the first day goes as README.md says, on any ship" {
+  tab = set_sail(seed: each(0, 2, 7, 4242, 999_999))
+  expect tab.texts(css(".layer strong")) == ["Sliding box", "Plugged flask"]
+  expect tab.is_visible("5 fun") and tab.is_visible("Spirits 50")
+  expect tab.is_visible("What this teaches also works on the tank lid.")
+  tab.click("Lower it into the tank")
+  wait(10s)
+  expect tab.is_visible("Inkling is delighted") and tab.is_visible("Spirits 60")
+  tab.click("Turn out the lights")
+  tab.click("Follow the marks")
+  expect tab.texts(css(".clues p"))[0].starts_with("The lid is ajar")
+  tab.click("Start day 2")
+  expect tab.is_visible("It has seen all of this before")
+}
+
 test "a keeper who never changes the puzzle loses the octopus, and can sail again" {
   tab = set_sail(dinners: ["flask", "flask", "flask", "flask"])
   build(tab, ["plugged flask"])

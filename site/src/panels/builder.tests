@@ -60,6 +60,7 @@ test "the keeper is warned of a key that's locked in" {
   expect tab.count(css(".tank .key")) == 1 and tab.count(css(".tally")) == 1
   tab.type("The key is", "in vessel 2, the plugged flask")
   expect tab.is_visible("The key is behind a padlock. Inkling can’t solve this, and will sulk.")
+  expect tab.is_visible("What this teaches also works on the tank lid and the scupper.")
 }
 
 test "the keeper is warned of a puzzle that takes nine arms" {

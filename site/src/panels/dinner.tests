@@ -75,6 +75,7 @@ test "a sulk's verdict says whether it ran out of patience or of arms, and has n
   put_on_bench(tab, puzzle_named(dinner))
   serve(tab)
   expect tab.texts(css(".panel [role=status]"))[0].starts_with(reason)
+  expect tab.has_text(css(".panel [role=status]"), "You hand over the crab")
   expect tab.is_visible("Spirits 38") and tab.count(css(".tally")) == 0
   if dinner == "flask+padlock" { expect tab.count(css(".steps .wrong_guess")) == 7 }
 }
