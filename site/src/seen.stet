@@ -16,7 +16,7 @@ pub live voyage = if playback.is_telling { game.before_story() } else { game.now
 pub live phase = game.now.phase
 pub live prawns = if @phase == :morning { game.now.prawns } else { @voyage.prawns }
 pub live souvenirs = game.now.souvenirs()
-pub live is_tank_empty = game.now.ending() == :escaped  // That shows before any trail is followed.
+pub live is_tank_empty = game.now.ending() == :escaped
 
 pub fn can_fit(gate: Place) -> Bool { game.now.can_fit(gate) }
 

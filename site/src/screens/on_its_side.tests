@@ -113,3 +113,13 @@ test "the picture keeps clear of the trials and the gates, however far the page 
     expect not tab.bounding_boxes(css(":focus, .trials, .route")).any(it => it.overlaps(picture))
   }
 }
+
+test "on any other screen, a story that starts or ends by itself leaves the page at its top" {
+  tab = evening_with_a_prawn()
+  (width, height) = each((1280, 800), (390, 1000))
+  tab.resize(width, height)
+  reload_from_the_top(tab)
+  expect tab.is_visible("Pause") and tab.bounding_box(css("h1")).y > 0.0
+  expect becomes_true(20s, () => tab.is_visible("Watch again"))
+  expect tab.bounding_box(css("h1")).y > 0.0
+}
